@@ -1,0 +1,61 @@
+import io
+import system { FakeDisk }
+
+with Fs, Disk, FileInfo, FileControl = FakeDisk.new()
+
+fn write(texts: [Text]) -> Chunk {
+  var writer = Writer.create("segment")
+  for i, text in texts {
+    writer.add_page("page {i}", Page { title: "title {i}", text })
+  }
+
+  writer.finish()
+}
+
+fn Segment.positions(self, pair: Str) -> List<Size> {
+  list = @find_list(pair) else return []
+  @read_blocks(@read_skips(list))
+}
+
+test "pages and lists read back" {
+  segment = Segment.open("segment", write(["น้ำตาลน้ำตา", "", "ตา"]))
+  expect segment.pages.map(page => page.start) == [0, 7, 7]
+  expect segment.pages[2].name == "page 2"
+  expect segment.read_page(2) == Page { title: "title 2", text: "ตา" }
+  expect segment.positions("น้ำต") == [0, 4]
+  expect segment.positions("ตา") == [1, 5, 7]
+  expect segment.positions("า") == [6, 8]
+  expect segment.positions("าต").is_empty()  // No pair crosses from one page to the next.
+  expect segment.positions("!!").is_empty()
+}
+
+test "a group's lists are found across sections, and without those of a longer group" {
+  others = List.filled_by(200, i => "{Char.of(u32(0x4e00 + i)) else panic("it's a character")}")
+  text = others.map(other => "ก{other}ก่{other}").join("") + "กaก"
+  segment = Segment.open("segment", write([text]))
+  expect segment.sections.size > 8
+  expect segment.lists_starting("ก").size == 202
+  expect segment.lists_starting("ก่").size == 200
+  expect segment.lists_starting("ข").is_empty()
+  for i, other in others { expect segment.positions("ก่{other}") == [4 * i + 2] }
+}
+
+fn read_everything(root: Chunk) {
+  segment = Segment.open("segment", root)
+  _ = segment.read_page(0)
+  for pair in ["กา", "า"] { _ = segment.positions(pair) }
+}
+
+test "damage to any byte is noticed, and so is a file that's cut short" {
+  root = write(["กา"])
+  sound = io.read("segment")
+  read_everything(root)
+  for at in 0..sound.size {
+    var damaged = sound
+    damaged[at] ^= 1
+    Fs.files["segment"] = damaged
+    expect read_everything(root) fails chunks.Damaged { file: "segment" }
+    Fs.files["segment"] = sound[..at]
+    expect read_everything(root) fails chunks.Damaged { file: "segment" }
+  }
+}

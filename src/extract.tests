@@ -1,0 +1,61 @@
+fn text_of(source: Str) -> Text { page(source.bytes, :html).text }
+
+test "pages are known by their extensions" {
+  expect format_of("ข่าว/index.HTML") == :html
+  expect format_of("a.htm") == :html
+  expect format_of("a.txt") == :plain
+  expect format_of(each("a.pdf", "html", "a.html/b", "a.html.bak")) is none
+}
+
+test "the title is kept, and is searched too" {
+  expect page("<title> ข่าว &amp;\n ประกาศ </title>วันนี้".bytes, :html)
+    == Page { title: "ข่าว & ประกาศ", text: "ข่าว & ประกาศ วันนี้" }
+  expect page("<svg><title>รูป</title></svg>".bytes, :html).title == ""
+  expect page("<title></title>วันนี้".bytes, :html).title == ""
+}
+
+test "blocks are kept apart, and inline markup doesn't split a word" {
+  expect text_of("<p>กระ<b>ทรวง</b><wbr>การ<!-- x -->คลัง</p><p>ภาษี<br>อากร")
+    == "กระทรวงการคลัง ภาษี อากร"
+  expect text_of("<table><tr><td>๑<td>๒</table><ul><li>ก<li>ข</ul>") == "๑ ๒ ก ข"
+  expect text_of("น<span>&#xe49;</span>ำ") == "น้ำ"
+}
+
+test "what a browser doesn't show isn't text" {
+  expect text_of("ก<script>if (a<b) x('<p>ลับ')</script><style>p \{}</style>ข") == "กข"
+  expect text_of("ก<template><template>ลับ</template><p>ลับ</template>ข") == "กข"
+  expect text_of("</script>ก<svg><style/></svg>ข").replace(" ", "") == "กข"
+  expect text_of(`<a href="ลับ">ก</a>`) == "ก"
+}
+
+test "a plain file has no markup" {
+  expect page("\u{feff}<b>ก</b>\r\n&amp;\n".bytes, :plain)
+    == Page { title: "", text: "<b>ก</b> &amp;" }
+}
+
+test "spaces are collapsed, and invisible characters are dropped" {
+  expect tidy(" \tกรม\u{200b}ป่า\u{ad}ไม้\u{a0} \u{200b} ๒\u{1b}x\n") == "กรมป่าไม้ ๒ x"
+  expect tidy("\u{200b} ") == ""
+}
+
+test "tidy text stays as it is, and is safe to print" (source: Text) {
+  text = tidy(source)
+  expect tidy(text) == text
+  for c in text.chars { expect not c.is_unsafe_to_print() }
+}
+
+test "a page may be in TIS-620 if it says so" {
+  water: List<u8> = [0xb9, 0xe9, 0xd3]
+  label = each(
+    "<meta charset=tis-620>",
+    `<meta http-equiv="Content-Type" content="text/html; charset=windows-874">`,
+  )
+  expect page(concat([label, water]), :html).text == "น้ำ"
+  expect text_of("{label}น้ำ") == "น้ำ"
+  expect page(water, each(Format.all)) fails UnknownEncoding {}
+  expect page(concat(["<meta charset=utf-8>", water]), :html) fails UnknownEncoding {}
+}
+
+test "a plain file may be in UTF-16 if it has a byte order mark" {
+  expect page([0xff, 0xfe, 0x01, 0x0e], :plain).text == "ก"
+}

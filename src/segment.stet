@@ -84,6 +84,11 @@ pub fn Segment.open(path: Path, root: Chunk) -> Segment {
   Segment { file, pages, sections }
 }
 
+// Returns the number of the page that a position is in.
+pub fn Segment.page_at(self, position: Size) -> Size {
+  Size.of(@pages.partition_point(page => page.start <= position) - 1) else fail @file.damaged()
+}
+
 pub fn Segment.read_page(self, number: Size) -> Page { @file.decode<Page>(@pages[number].page) }
 
 // Returns none if the pair is nowhere in this segment.

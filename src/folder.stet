@@ -1,0 +1,107 @@
+// An index is a folder that has some segments and a manifest, which lists them. A change writes a
+// new segment and then replaces the manifest, so it takes effect all at once or not at all.
+import bytes { Bytes }
+import crc
+import io
+import ./chunks { Chunk, Damaged }
+import ./segment { Segment }
+
+// A manifest is this line, the checksum of the rest, and then a Manifest. Change the number if text
+// is to be split or tidied in another way, since an old index would then miss matches.
+const signature = "thaisearch index 1\n"
+
+data SegmentFile { number: Size, root: Chunk }
+
+// The files are in order from oldest to newest.
+data Manifest { files: List<SegmentFile> = [] }
+
+Manifest is Bytes { is_saved = true }
+
+// The folder has no manifest.
+pub data NoIndex { folder: Text }
+
+fn manifest_path(folder: Path) -> Path { "{folder}/manifest" }
+
+fn segment_name(number: Int) -> Text { "{number.zero_pad(6)}.segment" }
+
+fn segment_path(folder: Path, number: Int) -> Path { "{folder}/{segment_name(number)}" }
+
+fn is_segment_name(name: Str) -> Bool {
+  name.cut('.').0.parse_digits(10) is some(number) and name == segment_name(number)
+}
+
+fn read_manifest(folder: Path) -> Manifest? {
+  path = manifest_path(folder)
+  saved = io.read(path) catch io.Error { reason: :missing, .. } { return none }
+  decode_manifest(saved) else fail Damaged { file: "{path}" }
+}
+
+fn decode_manifest(saved: [u8]) -> Manifest? {
+  rest = try saved.strip_prefix(signature)
+  checksum = try rest.le32(0)
+  if checksum != crc.crc32c(0, rest[4..]) { return none }
+  bytes.try_decode<Manifest>(rest[4..])
+}
+
+fn save_manifest(folder: Path, manifest: Manifest) {
+  body = bytes.encode(manifest)
+  io.save(manifest_path(folder), concat([signature, crc.crc32c(0, body).le_bytes(), body]))
+}
+
+fn open_listed(folder: Path, manifest: Manifest) -> List<Segment> {
+  manifest.files.map(file => Segment.open(segment_path(folder, file.number), file.root))
+}
+
+// Opens the segments, oldest first. It takes no lock, so that a search never waits for a build.
+pub fn open_segments(folder: Path) -> List<Segment> {
+  loop {
+    manifest = read_manifest(folder) else fail NoIndex { folder: "{folder}" }
+    return open_listed(folder, manifest) catch e {
+      // Another command may have just replaced the files, and removed the ones that we wanted.
+      if read_manifest(folder) != manifest { continue }
+      fail e
+    }
+  }
+}
+
+// The right to change an index, which one command has at a time.
+pub type Editor { folder: Path, lock: io.Lock, manifest: Manifest }
+
+pub fn Editor.open_or_create(folder: Path) -> Editor {
+  io.make_folders(folder)
+  lock = io.lock("{folder}/")
+  Editor.recover(folder, lock, read_manifest(folder) else Manifest {})
+}
+
+// Clears up after a command that was cut short. The manifest that it saved may not be durable yet,
+// and has to be before the files that it replaced are removed.
+fn Editor.recover(folder: Path, take lock: io.Lock, take manifest: Manifest) -> Editor {
+  io.sync(folder)
+  remove_unlisted(folder, manifest)
+  Editor { folder, lock, manifest }
+}
+
+// Keeps the oldest `kept` segments, and replaces any others with a new one that `fill` writes.
+pub fn Editor.commit<E>(take self, kept: Size, fill: fn(edit segment.Writer) fails E | io.Error) {
+  // No number is used twice, so a search that has an old manifest can't open a newer file.
+  number = (@manifest.files.last()?.number else 0) + 1
+  root = write_segment(segment_path(@folder, number), fill)
+  manifest = Manifest { files: @manifest.files[..kept] + [SegmentFile { number, root }] }
+  save_manifest(@folder, manifest)
+  remove_unlisted(@folder, manifest)
+}
+
+fn write_segment<E>(path: Path, fill: fn(edit segment.Writer) fails E | io.Error) -> Chunk {
+  var writer = segment.Writer.create(path)
+  fill(edit writer)
+  root = writer.finish()
+  io.sync_parent(path)
+  root
+}
+
+fn remove_unlisted(folder: Path, manifest: Manifest) {
+  listed = Set.of(manifest.files.map(file => segment_name(file.number)))
+  for name in io.list_names(folder) {
+    if is_segment_name(name) and not listed.has(name) { io.remove("{folder}/{name}") }
+  }
+}

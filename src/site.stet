@@ -1,0 +1,23 @@
+// The folder of plain files that's being indexed.
+import io
+import ./extract
+import ./segment { Page }
+
+// `name` is the path below the site's folder, such as news/2570.html.
+pub data PageFile { name: Text, path: Path, format: extract.Format }
+
+// Lists the pages by name. Links, and names that start with a dot, are passed over.
+pub fn list_pages(site: Path) -> List<PageFile> {
+  io.walk(site, name => not is_hidden(name)).filter_map(entry => {
+    if entry.stat.kind != :file or is_hidden(entry.name) { return none }
+    PageFile { name: entry.name, path: entry.path, format: try extract.format_of(entry.name) }
+  })
+}
+
+fn is_hidden(name: Str) -> Bool { name.starts_with(".") or name.contains("/.") }
+
+// Returns none if the file's encoding is unknown.
+pub fn PageFile.read(self) -> Page? {
+  contents = io.read(@path)
+  extract.page(contents, @format) catch extract.UnknownEncoding(_) { return none }
+}

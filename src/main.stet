@@ -15,10 +15,18 @@ const exit_pages_left_out: u8 = 3
 
 // Indexes a site of Thai pages, and finds phrases in it. INDEX is a folder that this command keeps.
 type Command =
-  | build(index: cli.File, site: cli.File)  // index every page of the site afresh
-  | search(index: cli.File, phrase: Text)   // print the pages that have the phrase
+  | build(index: cli.File, site: cli.File)                // index every page of the site afresh
+  | search(index: cli.File, phrase: Text, SearchOptions)  // print the pages that have the phrase
+
+data SearchOptions {
+  limit: Limit?,       // print only the N pages with the most matches
+  excerpts: Size = 3,  // print at most N excerpts of each page
+}
+
+type Limit = Size where it >= 1, "must be at least 1"
 
 Command is cli.Cli
+SearchOptions is cli.Cli { limit as "-n --limit N", excerpts as "-e --excerpts N" }
 
 // The phrase has nothing in it but spaces and invisible characters.
 data EmptyPhrase {}
@@ -26,7 +34,7 @@ data EmptyPhrase {}
 fn run(command: Command) -> u8 {
   match command {
     :build(index, site) => print_summary(edits.build(index.path(), site.path()))
-    :search(index, phrase) => run_search(index.path(), phrase)
+    :search(index, phrase, options) => run_search(index.path(), phrase, options)
   }
 }
 
@@ -39,14 +47,17 @@ fn print_summary(summary: edits.Summary) -> u8 {
   if summary.unreadable.is_empty() { 0 } else { exit_pages_left_out }
 }
 
-fn run_search(index: Path, typed: Str) -> u8 {
+fn run_search(index: Path, typed: Str, options: SearchOptions) -> u8 {
   phrase = extract.tidy(typed)
   if phrase.is_empty() { fail EmptyPhrase {} }
-  hits = search.find_pages(folder.open_segments(index), phrase)
-  for hit in hits {
-    name = printf.replace_control_chars(hit.name)
-    Console.print("{name} ({hit.starts.size.with_noun("match", "matches")})")
+  segments = folder.open_segments(index)
+  hits = search.find_pages(segments, phrase)
+  shown = hits.first_items(options.limit else hits.size)
+  for hit in shown {
+    Console.print(hit.describe(segments, phrase, options.excerpts))
   }
+
+  if shown.size < hits.size { print_error("showing {shown.size} of {hits.size} pages") }
 
   if hits.is_empty() { exit_no_match } else { 0 }
 }

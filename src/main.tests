@@ -29,11 +29,34 @@ fn refusal(message: Str) -> CommandResult {
 
 test "a search prints the pages that have the phrase, with the most matches first" with scenarios {
   with_index(() => {
-    expect run_command("search ix น้ำ")
-      == CommandResult { stdout: "index.html (2 matches)\nnews/rain.txt (1 match)\n" }
+    expect run_command("search ix น้ำ") == CommandResult {
+      stdout: "index.html (2 matches) กรมน้ำ\n  กรม[น้ำ] ประหยัด[น้ำ]วันนี้\n"
+        + "news/rain.txt (1 match)\n  ฝนตก[น้ำ]ท่วม\n",
+    }
+
     expect found("ประหยัดน้ำ") == ["index.html"]
     expect found(" น้ำ\u{200b}ท่วม ") == ["news/rain.txt"]
     expect found("ปา").is_empty()
+  })
+}
+
+test "a search can print fewer pages and excerpts" with scenarios {
+  with_index(() => {
+    expect run_command("search ix น้ำ --limit 1 --excerpts 0") == CommandResult {
+      stdout: "index.html (2 matches) กรมน้ำ\n",
+      stderr: "thaisearch: showing 1 of 2 pages\n",
+    }
+
+    expect run_command("search ix น้ำ --limit 0").exit_code == 2
+    expect run_command("search ix น้ำ --excerpts -1").exit_code == 2
+  })
+}
+
+test "a page can't send control characters to the terminal" with scenarios {
+  with_index(() => {
+    write_file("site/a\n.html", "<title>\u{1b}c</title>&#27;cลับ")
+    expect run_command("build ix site").exit_code == 0
+    expect run_command("search ix ลับ").stdout == "a\u{fffd}.html (1 match) c\n  c c[ลับ]\n"
   })
 }
 

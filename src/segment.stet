@@ -84,9 +84,11 @@ pub fn Segment.open(path: Path, root: Chunk) -> Segment {
   Segment { file, pages, sections }
 }
 
+pub fn Segment.damaged(self) -> chunks.Damaged { @file.damaged() }
+
 // Returns the number of the page that a position is in.
 pub fn Segment.page_at(self, position: Size) -> Size {
-  Size.of(@pages.partition_point(page => page.start <= position) - 1) else fail @file.damaged()
+  Size.of(@pages.partition_point(page => page.start <= position) - 1) else fail @damaged()
 }
 
 pub fn Segment.read_page(self, number: Size) -> Page { @file.decode<Page>(@pages[number].page) }
@@ -124,9 +126,9 @@ pub fn Segment.read_blocks(self, skips: [Skip]) -> List<Size> {
 
   var positions = List<Size>()
   for skip in skips {
-    block = postings.decode_block(@file.read(skip.block)) else fail @file.damaged()
-    if block.first() != skip.first { fail @file.damaged() }
-    if positions.last() is some(last) and last >= skip.first { fail @file.damaged() }
+    block = postings.decode_block(@file.read(skip.block)) else fail @damaged()
+    if block.first() != skip.first { fail @damaged() }
+    if positions.last() is some(last) and last >= skip.first { fail @damaged() }
     positions.extend(block)
   }
 

@@ -25,7 +25,8 @@ ln -s ../secret.txt site/link.txt
 mkfifo site/pipe.txt
 
 expect 0 'indexed 2 pages' build ix site
-expect 0 'ข่าว/ฝน.txt (1 match)' search ix น้ำท่วม
+expect 0 'ข่าว/ฝน.txt (1 match)
+  ฝนตก[น้ำท่วม]' search ix น้ำท่วม
 expect 1 '' search ix ความลับ
 
 # With its folders the wrong way round, a build makes nothing.

@@ -1,16 +1,17 @@
 // The commands that change an index.
 import io
 import ./folder { Editor }
+import ./segment { Page }
 import ./site as sites
 
 // What a command did. `unreadable` names the pages that were left out for their encoding.
-pub data Summary { indexed: Size = 0, unreadable: List<Text> = [] }
+pub data Summary { indexed: Size = 0, removed: Size = 0, unreadable: List<Text> = [] }
 
 // Replaces all of the index's segments with one, without reading them.
-pub fn build(index: Path, site: Path) -> Summary {
+pub fn build(index_folder: Path, site: Path) -> Summary {
   // A mistyped site shouldn't leave an empty index behind.
   _ = io.list_names(site)
-  editor = Editor.open_or_create(index)
+  editor = Editor.open_or_create(index_folder)
   var summary = Summary {}
   editor.commit(0, (edit writer) => {
     for file in sites.list_pages(site) {
@@ -24,4 +25,32 @@ pub fn build(index: Path, site: Path) -> Summary {
   })
 
   summary
+}
+
+// Adds a segment that has the pages whose text has changed, and hides those that have left the
+// site. A page that can no longer be read is hidden too, since its old copy is out of date.
+pub fn update(index_folder: Path, site: Path) -> Summary {
+  editor = Editor.open(index_folder)
+  index = editor.open_index()
+  var changed = List<(Text, Page)>(), present = Set<Text>(), unreadable = List<Text>()
+  for file in sites.list_pages(site) {
+    page = file.read() else {
+      unreadable.push(file.name)
+      continue
+    }
+
+    present.add(file.name)
+    is_same = index.locate(file.name) is some(location) and index.read_page(location) == page
+    if not is_same { changed.push((file.name, page)) }
+  }
+
+  removed = index.page_names().filter(name => not present.has(name))
+  if not changed.is_empty() or not removed.is_empty() {
+    editor.commit(index.segments.size, (edit writer) => {
+      for (name, page) in changed { writer.add_page(name, page) }
+      for name in removed { writer.mark_gone(name) }
+    })
+  }
+
+  Summary { indexed: changed.size, removed: removed.size, unreadable }
 }

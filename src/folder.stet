@@ -4,6 +4,7 @@ import bytes { Bytes }
 import crc
 import io
 import ./chunks { Chunk, Damaged }
+import ./index { Index }
 import ./segment { Segment }
 
 // A manifest is this line, the checksum of the rest, and then a Manifest. Change the number if text
@@ -48,12 +49,12 @@ fn save_manifest(folder: Path, manifest: Manifest) {
   io.save(manifest_path(folder), concat([signature, crc.crc32c(0, body).le_bytes(), body]))
 }
 
-fn open_listed(folder: Path, manifest: Manifest) -> List<Segment> {
-  manifest.files.map(file => Segment.open(segment_path(folder, file.number), file.root))
+fn open_listed(folder: Path, manifest: Manifest) -> Index {
+  Index.of(manifest.files.map(file => Segment.open(segment_path(folder, file.number), file.root)))
 }
 
-// Opens the segments, oldest first. It takes no lock, so that a search never waits for a build.
-pub fn open_segments(folder: Path) -> List<Segment> {
+// This takes no lock, so that a search never waits for a build.
+pub fn open_index(folder: Path) -> Index {
   loop {
     manifest = read_manifest(folder) else fail NoIndex { folder: "{folder}" }
     return open_listed(folder, manifest) catch e {
@@ -66,6 +67,12 @@ pub fn open_segments(folder: Path) -> List<Segment> {
 
 // The right to change an index, which one command has at a time.
 pub type Editor { folder: Path, lock: io.Lock, manifest: Manifest }
+
+pub fn Editor.open(folder: Path) -> Editor {
+  if not io.exists(folder) { fail NoIndex { folder: "{folder}" } }
+  lock = io.lock("{folder}/")
+  Editor.recover(folder, lock, read_manifest(folder) else fail NoIndex { folder: "{folder}" })
+}
 
 pub fn Editor.open_or_create(folder: Path) -> Editor {
   io.make_folders(folder)
@@ -80,6 +87,8 @@ fn Editor.recover(folder: Path, take lock: io.Lock, take manifest: Manifest) -> 
   remove_unlisted(folder, manifest)
   Editor { folder, lock, manifest }
 }
+
+pub fn Editor.open_index(self) -> Index { open_listed(@folder, @manifest) }
 
 // Keeps the oldest `kept` segments, and replaces any others with a new one that `fill` writes.
 pub fn Editor.commit<E>(take self, kept: Size, fill: fn(edit segment.Writer) fails E | io.Error) {

@@ -15,7 +15,8 @@ const exit_pages_left_out: u8 = 3
 
 // Indexes a site of Thai pages, and finds phrases in it. INDEX is a folder that this command keeps.
 type Command =
-  | build(index: cli.File, site: cli.File)                // index every page of the site afresh
+  | build(index: cli.File, site: cli.File)  // index every page of the site afresh
+  | update(index: cli.File, site: cli.File)  // put the site's changes in a small extra file
   | search(index: cli.File, phrase: Text, SearchOptions)  // print the pages that have the phrase
 
 data SearchOptions {
@@ -34,6 +35,7 @@ data EmptyPhrase {}
 fn run(command: Command) -> u8 {
   match command {
     :build(index, site) => print_summary(edits.build(index.path(), site.path()))
+    :update(index, site) => print_summary(edits.update(index.path(), site.path()))
     :search(index, phrase, options) => run_search(index.path(), phrase, options)
   }
 }
@@ -43,19 +45,18 @@ fn print_summary(summary: edits.Summary) -> u8 {
     print_error("left out {name}: it isn't UTF-8, or valid in a charset that it names")
   }
 
-  Console.print("indexed {summary.indexed.with_noun("page", "pages")}")
+  removed = if summary.removed > 0 { ", and removed {summary.removed}" } else { "" }
+  Console.print("indexed {summary.indexed.with_noun("page", "pages")}{removed}")
   if summary.unreadable.is_empty() { 0 } else { exit_pages_left_out }
 }
 
-fn run_search(index: Path, typed: Str, options: SearchOptions) -> u8 {
+fn run_search(index_folder: Path, typed: Str, options: SearchOptions) -> u8 {
   phrase = extract.tidy(typed)
   if phrase.is_empty() { fail EmptyPhrase {} }
-  segments = folder.open_segments(index)
-  hits = search.find_pages(segments, phrase)
+  index = folder.open_index(index_folder)
+  hits = search.find_pages(index, phrase)
   shown = hits.first_items(options.limit else hits.size)
-  for hit in shown {
-    Console.print(hit.describe(segments, phrase, options.excerpts))
-  }
+  for hit in shown { Console.print(hit.describe(index, phrase, options.excerpts)) }
 
   if shown.size < hits.size { print_error("showing {shown.size} of {hits.size} pages") }
 

@@ -1,5 +1,7 @@
 // These tests run the real main on a simulated machine.
-import server/scenarios { CommandResult, read_file, run_command, write_file }
+import server/scenarios {
+  CommandResult, read_file, read_file_bytes, remove_file, run_command, write_file,
+}
 
 // Runs a test's commands on a machine that has a small site, and its index in ix.
 fn with_index(scene: fn()) {
@@ -96,7 +98,44 @@ test "mistakes on the command line are refused, and change nothing" with scenari
     expect run_command("search ix ' '") == refusal("the phrase is empty")
     expect run_command("search site น้ำ") == refusal("there's no index in site; make one with build")
     expect run_command("build ix typo") == refusal("typo: no such file or folder")
+    expect run_command("update ix typo") == refusal("typo: no such file or folder")
+    expect run_command("update typo site")
+      == refusal("there's no index in typo; make one with build")
     expect run_command("search ix").exit_code == 2
     expect found("ป่าไม้") == ["forest.htm"]
+  })
+}
+
+test "after an update, only the newest copy of a page is searched" with scenarios {
+  with_index(() => {
+    first = read_file_bytes("ix/000001.segment")
+    write_file("site/forest.htm", "ป่าชายเลน")
+    write_file("site/new.txt", "น้ำตก")
+    remove_file("site/news/rain.txt")
+    expect run_command("update ix site")
+      == CommandResult { stdout: "indexed 2 pages, and removed 1\n" }
+    expect found("ป่าไม้").is_empty() and found("ป่า") == ["forest.htm"]
+    expect found("น้ำ") == ["index.html", "new.txt"]
+    expect read_file_bytes("ix/000001.segment") == first
+
+    write_file("site/news/rain.txt", "ฝนตกน้ำท่วม")
+    expect run_command("update ix site").stdout == "indexed 1 page\n"
+    expect found("ตก") == ["new.txt", "news/rain.txt"]
+  })
+}
+
+test "an update writes nothing if no text has changed" with scenarios {
+  with_index(() => {
+    write_file("site/forest.htm", "<h1>ป่าไม้</h1>")
+    expect run_command("update ix site") == CommandResult { stdout: "indexed 0 pages\n" }
+    expect read_file_bytes("ix/000002.segment") is none
+  })
+}
+
+test "the old copy of a page that can no longer be read isn't searched" with scenarios {
+  with_index(() => {
+    write_file("site/forest.htm", [0xb9, 0xe9, 0xd3])
+    expect run_command("update ix site").exit_code == 3
+    expect found("ป่าไม้").is_empty()
   })
 }

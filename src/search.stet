@@ -2,22 +2,28 @@
 import printf
 import ./excerpts
 import ./groups
+import ./index { Index }
 import ./phrase as phrases
-import ./segment { Segment }
+import ./versions { Location }
 
 // A page that has the phrase. `starts` has the number of the group at which each match starts.
-pub data Hit { name: Text, segment: Size, page: Size, starts: List<Size> }
+pub data Hit { name: Text, location: Location, starts: List<Size> }
 
 // Returns the pages with the most matches first, and otherwise by name.
-pub fn find_pages(segments: [Segment], phrase: Str) -> List<Hit> {
+pub fn find_pages(index: Index, phrase: Str) -> List<Hit> {
+  claim if succeeds {
+    every hit in result { index.locate(hit.name) == hit.location }
+  }
+
   var hits = List<Hit>()
-  for number, segment in segments {
+  for number, segment in index.segments {
     starts = phrases.find(segment, phrase)
     for run in starts.chunks_by(start => segment.page_at(start)) {
-      page = segment.page_at(run[0])
-      entry = segment.pages[page]
+      location = Location { segment: number, page: segment.page_at(run[0]) }
+      entry = segment.pages[location.page]
+      if index.locate(entry.name) != location { continue }
       in_page = run.map(start => Size(start - entry.start))
-      hits.push(Hit { name: entry.name, segment: number, page, starts: in_page })
+      hits.push(Hit { name: entry.name, location, starts: in_page })
     }
   }
 
@@ -26,9 +32,9 @@ pub fn find_pages(segments: [Segment], phrase: Str) -> List<Hit> {
 }
 
 // Returns a line with the page's name and title, and an indented line for each excerpt.
-pub fn Hit.describe(self, segments: [Segment], phrase: Str, max_excerpts: Size) -> Text {
-  segment = segments[@segment]
-  page = segment.read_page(@page)
+pub fn Hit.describe(self, index: Index, phrase: Str, max_excerpts: Size) -> Text {
+  segment = index.segments[@location.segment]
+  page = segment.read_page(@location.page)
   length = groups.pairs(phrase).size
   shown = excerpts.around(page.text, @starts, length, max_excerpts) else fail segment.damaged()
 

@@ -3,7 +3,8 @@
 //   the pages       each with its title and text, for excerpts and merges
 //   the lists       for each pair of groups, the blocks of its positions and then its skip table
 //   the dictionary  the pairs in sorted order, in sections, with where their skip tables are
-//   the directory   the pages' names, and the first pair of each section. This is the root
+//   the directory   the names of its pages and of those that are gone, and the first pair of each
+//                   section. This is the root
 //
 // Positions count groups, and run on from one page to the next.
 import bytes { Bytes }
@@ -27,7 +28,7 @@ pub data ListEntry { pair: Text, count: Size, skip_table: Chunk }
 
 data Section { lists: List<ListEntry> }
 data SectionEntry { first_pair: Text, section: Chunk }
-data Directory { pages: List<PageEntry>, sections: List<SectionEntry> }
+data Directory { pages: List<PageEntry>, gone: List<Text>, sections: List<SectionEntry> }
 
 Page is Bytes { is_saved = true }
 SkipTable is Bytes { is_saved = true }
@@ -37,6 +38,7 @@ Directory is Bytes { is_saved = true }
 pub type Writer {
   file: chunks.Writer,
   pages: List<PageEntry> = [],
+  gone: List<Text> = [],
   lists: Map<Text, postings.Writer> = Map(),
   position: Size = 0,
 }
@@ -51,9 +53,12 @@ pub fn Writer.add_page(edit self, name: Str, page: Page) {
   }
 }
 
+// Hides the copies of this page that are in older segments.
+pub fn Writer.mark_gone(edit self, name: Str) { @gone.push(name) }
+
 // Writes the rest of the file, and returns its root, which is needed to open it.
 pub fn Writer.finish(take self) -> Chunk {
-  Writer { file: unfinished, pages, lists, .. } = take self
+  Writer { file: unfinished, pages, gone, lists, .. } = take self
   var file = unfinished
   entries = lists.keys().sorted().map(pair => put_list(edit file, pair, lists[pair]))
   sections = entries.chunks(section_size).map(some_entries => SectionEntry {
@@ -61,7 +66,7 @@ pub fn Writer.finish(take self) -> Chunk {
     section: file.put(bytes.encode(Section { lists: some_entries })),
   })
 
-  root = file.put(bytes.encode(Directory { pages, sections }))
+  root = file.put(bytes.encode(Directory { pages, gone, sections }))
   file.finish()
   root
 }
@@ -75,13 +80,14 @@ fn put_list(edit file: chunks.Writer, pair: Str, list: postings.Writer) -> ListE
 pub type Segment {
   file: chunks.Reader,
   pub readonly pages: List<PageEntry>,
+  pub readonly gone: List<Text>,
   sections: List<SectionEntry>,
 }
 
 pub fn Segment.open(path: Path, root: Chunk) -> Segment {
   file = chunks.Reader.open(path)
-  Directory { pages, sections } = file.decode<Directory>(root)
-  Segment { file, pages, sections }
+  Directory { pages, gone, sections } = file.decode<Directory>(root)
+  Segment { file, pages, gone, sections }
 }
 
 pub fn Segment.damaged(self) -> chunks.Damaged { @file.damaged() }

@@ -7,14 +7,18 @@ import ./site as sites
 // What a command did. `unreadable` names the pages that were left out for their encoding.
 pub data Summary { indexed: Size = 0, removed: Size = 0, unreadable: List<Text> = [] }
 
+// A name that was given to `withdraw` or `restore` is probably mistyped.
+pub type WrongName = not_indexed(Text) | not_withdrawn(Text)
+
 // Replaces all of the index's segments with one, without reading them.
 pub fn build(index_folder: Path, site: Path) -> Summary {
   // A mistyped site shouldn't leave an empty index behind.
   _ = io.list_names(site)
   editor = Editor.open_or_create(index_folder)
+  files = sites.list_pages(site, editor.withdrawn)
   var summary = Summary {}
   editor.commit(0, (edit writer) => {
-    for file in sites.list_pages(site) {
+    for file in files {
       if file.read() is some(page) {
         writer.add_page(file.name, page)
         summary.indexed += 1
@@ -33,7 +37,7 @@ pub fn update(index_folder: Path, site: Path) -> Summary {
   editor = Editor.open(index_folder)
   index = editor.open_index()
   var changed = List<(Text, Page)>(), present = Set<Text>(), unreadable = List<Text>()
-  for file in sites.list_pages(site) {
+  for file in sites.list_pages(site, editor.withdrawn) {
     page = file.read() else {
       unreadable.push(file.name)
       continue
@@ -53,4 +57,31 @@ pub fn update(index_folder: Path, site: Path) -> Summary {
   }
 
   Summary { indexed: changed.size, removed: removed.size, unreadable }
+}
+
+// Hides the pages at once, and keeps later updates and builds from indexing them.
+pub fn withdraw(index_folder: Path, names: Set<Text>) {
+  var editor = Editor.open(index_folder)
+  index = editor.open_index()
+  fresh = names.difference(editor.withdrawn)
+  for name in fresh {
+    if index.locate(name) is none { fail WrongName.not_indexed(name) }
+  }
+
+  if fresh.is_empty() { return }
+  editor.withdrawn.add_all(fresh)
+  editor.commit(index.segments.size, (edit writer) => {
+    for name in fresh { writer.mark_gone(name) }
+  })
+}
+
+// Lets the next update or build index the pages. Their old copies stay hidden.
+pub fn restore(index_folder: Path, names: Set<Text>) {
+  var editor = Editor.open(index_folder)
+  for name in names {
+    if not editor.withdrawn.has(name) { fail WrongName.not_withdrawn(name) }
+  }
+
+  editor.withdrawn = editor.withdrawn.difference(names)
+  editor.save_withdrawn()
 }

@@ -13,8 +13,9 @@ const signature = "thaisearch index 1\n"
 
 data SegmentFile { number: Size, root: Chunk }
 
-// The files are in order from oldest to newest.
-data Manifest { files: List<SegmentFile> = [] }
+// The files are in order from oldest to newest. `withdrawn` names the pages that mustn't be indexed
+// again. It's here so that it outlives every segment, even a damaged one.
+data Manifest { files: List<SegmentFile> = [], withdrawn: Set<Text> = Set() }
 
 Manifest is Bytes { is_saved = true }
 
@@ -66,7 +67,8 @@ pub fn open_index(folder: Path) -> Index {
 }
 
 // The right to change an index, which one command has at a time.
-pub type Editor { folder: Path, lock: io.Lock, manifest: Manifest }
+// A change to `withdrawn` is saved by `commit` or `save_withdrawn`.
+pub type Editor { folder: Path, lock: io.Lock, manifest: Manifest, pub withdrawn: Set<Text> }
 
 pub fn Editor.open(folder: Path) -> Editor {
   if not io.exists(folder) { fail NoIndex { folder: "{folder}" } }
@@ -85,7 +87,7 @@ pub fn Editor.open_or_create(folder: Path) -> Editor {
 fn Editor.recover(folder: Path, take lock: io.Lock, take manifest: Manifest) -> Editor {
   io.sync(folder)
   remove_unlisted(folder, manifest)
-  Editor { folder, lock, manifest }
+  Editor { folder, lock, withdrawn: manifest.withdrawn, manifest }
 }
 
 pub fn Editor.open_index(self) -> Index { open_listed(@folder, @manifest) }
@@ -95,9 +97,14 @@ pub fn Editor.commit<E>(take self, kept: Size, fill: fn(edit segment.Writer) fai
   // No number is used twice, so a search that has an old manifest can't open a newer file.
   number = (@manifest.files.last()?.number else 0) + 1
   root = write_segment(segment_path(@folder, number), fill)
-  manifest = Manifest { files: @manifest.files[..kept] + [SegmentFile { number, root }] }
+  files = @manifest.files[..kept] + [SegmentFile { number, root }]
+  manifest = Manifest { files, withdrawn: @withdrawn }
   save_manifest(@folder, manifest)
   remove_unlisted(@folder, manifest)
+}
+
+pub fn Editor.save_withdrawn(take self) {
+  save_manifest(@folder, Manifest { ..@manifest, withdrawn: @withdrawn })
 }
 
 fn write_segment<E>(path: Path, fill: fn(edit segment.Writer) fails E | io.Error) -> Chunk {

@@ -15,8 +15,11 @@ const exit_pages_left_out: u8 = 3
 
 // Indexes a site of Thai pages, and finds phrases in it. INDEX is a folder that this command keeps.
 type Command =
-  | build(index: cli.File, site: cli.File)  // index every page of the site afresh
+  | build(index: cli.File, site: cli.File)   // index every page of the site afresh
   | update(index: cli.File, site: cli.File)  // put the site's changes in a small extra file
+  // keep pages out of the index, even if their files stay
+  | withdraw(index: cli.File, pages: Pages)
+  | restore(index: cli.File, pages: Pages)  // let the next update index withdrawn pages again
   | search(index: cli.File, phrase: Text, SearchOptions)  // print the pages that have the phrase
 
 data SearchOptions {
@@ -24,6 +27,7 @@ data SearchOptions {
   excerpts: Size = 3,  // print at most N excerpts of each page
 }
 
+type Pages = List<Text> where it.size > 0
 type Limit = Size where it >= 1, "must be at least 1"
 
 Command is cli.Cli
@@ -36,9 +40,13 @@ fn run(command: Command) -> u8 {
   match command {
     :build(index, site) => print_summary(edits.build(index.path(), site.path()))
     :update(index, site) => print_summary(edits.update(index.path(), site.path()))
+    :withdraw(index, pages) => run_withdraw(index.path(), Set.of(pages))
+    :restore(index, pages) => run_restore(index.path(), Set.of(pages))
     :search(index, phrase, options) => run_search(index.path(), phrase, options)
   }
 }
+
+fn count_pages(count: Int) -> Text { count.with_noun("page", "pages") }
 
 fn print_summary(summary: edits.Summary) -> u8 {
   for name in summary.unreadable {
@@ -46,8 +54,20 @@ fn print_summary(summary: edits.Summary) -> u8 {
   }
 
   removed = if summary.removed > 0 { ", and removed {summary.removed}" } else { "" }
-  Console.print("indexed {summary.indexed.with_noun("page", "pages")}{removed}")
+  Console.print("indexed {count_pages(summary.indexed)}{removed}")
   if summary.unreadable.is_empty() { 0 } else { exit_pages_left_out }
+}
+
+fn run_withdraw(index_folder: Path, names: Set<Text>) -> u8 {
+  edits.withdraw(index_folder, names)
+  Console.print("withdrew {count_pages(names.size)}")
+  0
+}
+
+fn run_restore(index_folder: Path, names: Set<Text>) -> u8 {
+  edits.restore(index_folder, names)
+  Console.print("restored {count_pages(names.size)}, for the next update to index")
+  0
 }
 
 fn run_search(index_folder: Path, typed: Str, options: SearchOptions) -> u8 {
@@ -74,6 +94,8 @@ fn main() -> u8 {
       io.Error(error) => error.unquoted()
       chunks.Damaged(damaged) => "{damaged.file} is damaged"
       folder.NoIndex(missing) => "there's no index in {missing.folder}; make one with build"
+      edits.WrongName(:not_indexed(name)) => "the index has no page {name}; nothing was withdrawn"
+      edits.WrongName(:not_withdrawn(name)) => "{name} isn't withdrawn; nothing was restored"
       EmptyPhrase(_) => "the phrase is empty"
     })
 

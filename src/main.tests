@@ -139,3 +139,40 @@ test "the old copy of a page that can no longer be read isn't searched" with sce
     expect found("ป่าไม้").is_empty()
   })
 }
+
+test "a withdrawn page stays gone, though its file is on the site" with scenarios {
+  with_index(() => {
+    expect run_command("withdraw ix news/rain.txt") == CommandResult { stdout: "withdrew 1 page\n" }
+    expect found("น้ำ") == ["index.html"]
+    write_file("site/news/rain.txt", "น้ำลดแล้ว")
+    for command in ["update ix site", "build ix site", "withdraw ix news/rain.txt"] {
+      expect run_command(command).exit_code == 0
+      expect found("น้ำ") == ["index.html"]
+    }
+  })
+}
+
+test "a restored page comes back with the next update, and its old copy never does" with scenarios {
+  with_index(() => {
+    expect run_command("withdraw ix forest.htm index.html").exit_code == 0
+    write_file("site/forest.htm", "ป่าชายเลน")
+    expect run_command("restore ix forest.htm")
+      == CommandResult { stdout: "restored 1 page, for the next update to index\n" }
+    expect found("ป่า").is_empty()
+    expect run_command("update ix site").stdout == "indexed 1 page\n"
+    expect found("ชายเลน") == ["forest.htm"] and found("ป่าไม้").is_empty()
+    expect found("กรมน้ำ").is_empty()
+  })
+}
+
+test "one mistyped name refuses a whole withdrawal or restoration" with scenarios {
+  with_index(() => {
+    expect run_command("withdraw ix forest.htm site/index.html")
+      == refusal("the index has no page site/index.html; nothing was withdrawn")
+    expect found("ป่าไม้") == ["forest.htm"]
+    expect run_command("withdraw ix forest.htm").exit_code == 0
+    expect run_command("restore ix forest.htm index.html")
+      == refusal("index.html isn't withdrawn; nothing was restored")
+    expect run_command("update ix site").stdout == "indexed 0 pages\n"
+  })
+}

@@ -6,10 +6,17 @@ import ./segment { Page }
 // `name` is the path below the site's folder, such as news/2570.html.
 pub data PageFile { name: Text, path: Path, format: extract.Format }
 
-// Lists the pages by name. Links, and names that start with a dot, are passed over.
-pub fn list_pages(site: Path) -> List<PageFile> {
+// Lists the pages by name. Links, names that start with a dot and withdrawn pages are passed over.
+pub fn list_pages(site: Path, withdrawn: Set<Text>) -> List<PageFile> {
+  claim if succeeds {
+    every file in result { not withdrawn.has(file.name) }
+  }
+
   io.walk(site, name => not is_hidden(name)).filter_map(entry => {
-    if entry.stat.kind != :file or is_hidden(entry.name) { return none }
+    if entry.stat.kind != :file or is_hidden(entry.name) or withdrawn.has(entry.name) {
+      return none
+    }
+
     PageFile { name: entry.name, path: entry.path, format: try extract.format_of(entry.name) }
   })
 }

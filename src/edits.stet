@@ -3,6 +3,7 @@ import io
 import ./folder { Editor }
 import ./segment { Page }
 import ./site as sites
+import ./versions
 
 // What a command did. `unreadable` names the pages that were left out for their encoding.
 pub data Summary { indexed: Size = 0, removed: Size = 0, unreadable: List<Text> = [] }
@@ -84,4 +85,25 @@ pub fn restore(index_folder: Path, names: Set<Text>) {
 
   editor.withdrawn = editor.withdrawn.difference(names)
   editor.save_withdrawn()
+}
+
+// Replaces all but the oldest `kept` segments with one, and returns how many it merged. The lists
+// are made again from the stored text, so the result is what a build of those pages would write.
+pub fn merge(index_folder: Path, kept: Size) -> Size {
+  editor = Editor.open(index_folder)
+  index = editor.open_index()
+  count = index.segments.size - kept
+  if count < 2 { return 0 }
+
+  catalog = versions.merged(index.catalogs, kept)
+  editor.commit(kept, (edit writer) => {
+    for name in catalog.keys().sorted() {
+      match catalog[name] {
+        :stored(location) => writer.add_page(name, index.read_page(location))
+        :gone => writer.mark_gone(name)
+      }
+    }
+  })
+
+  count
 }

@@ -20,7 +20,12 @@ type Command =
   // keep pages out of the index, even if their files stay
   | withdraw(index: cli.File, pages: Pages)
   | restore(index: cli.File, pages: Pages)  // let the next update index withdrawn pages again
+  | merge(index: cli.File, MergeOptions)  // merge the index's files into one
   | search(index: cli.File, phrase: Text, SearchOptions)  // print the pages that have the phrase
+
+data MergeOptions {
+  extras: Bool,  // merge only the extra files, which is quicker
+}
 
 data SearchOptions {
   limit: Limit?,       // print only the N pages with the most matches
@@ -31,6 +36,7 @@ type Pages = List<Text> where it.size > 0
 type Limit = Size where it >= 1, "must be at least 1"
 
 Command is cli.Cli
+MergeOptions is cli.Cli
 SearchOptions is cli.Cli { limit as "-n --limit N", excerpts as "-e --excerpts N" }
 
 // The phrase has nothing in it but spaces and invisible characters.
@@ -42,6 +48,7 @@ fn run(command: Command) -> u8 {
     :update(index, site) => print_summary(edits.update(index.path(), site.path()))
     :withdraw(index, pages) => run_withdraw(index.path(), Set.of(pages))
     :restore(index, pages) => run_restore(index.path(), Set.of(pages))
+    :merge(index, options) => run_merge(index.path(), options)
     :search(index, phrase, options) => run_search(index.path(), phrase, options)
   }
 }
@@ -67,6 +74,12 @@ fn run_withdraw(index_folder: Path, names: Set<Text>) -> u8 {
 fn run_restore(index_folder: Path, names: Set<Text>) -> u8 {
   edits.restore(index_folder, names)
   Console.print("restored {count_pages(names.size)}, for the next update to index")
+  0
+}
+
+fn run_merge(index_folder: Path, options: MergeOptions) -> u8 {
+  count = edits.merge(index_folder, kept: if options.extras { 1 } else { 0 })
+  Console.print(if count == 0 { "nothing to merge" } else { "merged {count} files into one" })
   0
 }
 

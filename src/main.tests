@@ -176,3 +176,42 @@ test "one mistyped name refuses a whole withdrawal or restoration" with scenario
     expect run_command("update ix site").stdout == "indexed 0 pages\n"
   })
 }
+
+// Leaves ix with a main file and two extra ones, which replace one page and withdraw another.
+fn add_extras() {
+  write_file("site/forest.htm", "ป่าต้นน้ำ")
+  expect run_command("update ix site").exit_code == 0
+  expect run_command("withdraw ix index.html").exit_code == 0
+}
+
+test "a merge changes no answer, and a withdrawn page stays gone" with scenarios {
+  with_index(() => {
+    add_extras()
+    before = run_command("search ix น้ำ")
+    expect found("น้ำ") == ["forest.htm", "news/rain.txt"]
+    for (command, message) in [
+      ("merge ix --extras", "merged 2 files into one\n"),
+      ("merge ix --extras", "nothing to merge\n"),
+      ("merge ix", "merged 2 files into one\n"),
+      ("merge ix", "nothing to merge\n"),
+      ("update ix site", "indexed 0 pages\n"),
+    ] {
+      expect run_command(command) == CommandResult { stdout: message }
+      expect run_command("search ix น้ำ") == before
+      expect found("ป่าไม้").is_empty()
+    }
+  })
+}
+
+test "a full merge writes what a build would, with no trace of a withdrawn page" with scenarios {
+  with_index(() => {
+    add_extras()
+    expect run_command("merge ix").stdout == "merged 3 files into one\n"
+    remove_file("site/index.html")
+    expect run_command("build fresh site").exit_code == 0
+    merged = read_file_bytes("ix/000004.segment") else panic("the merge wrote no file")
+    expect read_file_bytes("fresh/000001.segment") == merged
+    expect not merged.contains("ประหยัด") and not merged.contains("index.html")
+    for number in 1..=3 { expect read_file_bytes("ix/00000{number}.segment") is none }
+  })
+}

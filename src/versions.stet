@@ -57,3 +57,60 @@ pub fn mentioned(catalogs: [Catalog]) -> Set<Text> {
 
   names
 }
+
+// Returns what one segment has to hold, to replace all but the oldest `kept`.
+pub fn merged(catalogs: [Catalog], kept: Size) -> Catalog {
+  require kept <= catalogs.size
+
+  // Each page has the same copy as before, and one that was gone stays gone.
+  claim every name: Text {
+    newest(catalogs[..kept] + [result], name) == newest(catalogs, name)
+  }
+
+  // Nothing is kept of a page that's gone, but a mark where an older copy has to be hidden.
+  claim every name, entry in result {
+    if newest(catalogs, name) is none {
+      entry is :gone and newest(catalogs[..kept], name) is not none
+    }
+  }
+
+  var catalog: Catalog = Map()
+  names = mentioned(catalogs[kept..])
+  for name in names {
+    invariant every other: Text {
+      is_done = names.has(other) and not _rest.has(other)
+      catalog.get(other) == if is_done { merged_entry(catalogs, kept, other) } else { none }
+    }
+
+    if current(catalogs, name) is some(location) {
+      catalog[name] = :stored(location)
+    } else if current(catalogs[..kept], name) is not none {
+      catalog[name] = :gone
+    }
+  }
+
+  prove every name: Text {
+    newest(catalogs[..kept] + [catalog], name) == newest(catalogs, name)
+  } by {
+    if not names.has(name) { unmentioned_is_unchanged(catalogs, kept, name) }
+  }
+
+  catalog
+}
+
+spec fn merged_entry(catalogs: [Catalog], kept: Size, name: Str) -> Entry? {
+  require kept <= catalogs.size
+
+  if newest(catalogs, name) is some(location) { return :stored(location) }
+  if newest(catalogs[..kept], name) is none { none } else { :gone }
+}
+
+proof fn unmentioned_is_unchanged(catalogs: [Catalog], kept: Size, name: Str) {
+  require kept <= catalogs.size, every catalog in catalogs[kept..] { not catalog.has(name) }
+
+  claim newest(catalogs, name) == newest(catalogs[..kept], name)
+
+  if kept < catalogs.size {
+    unmentioned_is_unchanged(catalogs[..catalogs.size - 1], kept, name)
+  }
+}

@@ -51,7 +51,8 @@ fn save_manifest(folder: Path, manifest: Manifest) {
 }
 
 fn open_listed(folder: Path, manifest: Manifest) -> Index {
-  Index.of(manifest.files.map(file => Segment.open(segment_path(folder, file.number), file.root)))
+  segments = manifest.files.map(file => Segment.open(segment_path(folder, file.number), file.root))
+  Index.of(segments, manifest.withdrawn)
 }
 
 // This takes no lock, so that a search never waits for a build.

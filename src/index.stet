@@ -2,12 +2,16 @@
 import ./segment { Page, Segment }
 import ./versions { Catalog, Location }
 
-pub type Index { pub readonly segments: List<Segment>, pub readonly catalogs: List<Catalog> }
+pub type Index {
+  pub readonly segments: List<Segment>,
+  pub readonly catalogs: List<Catalog>,
+  pub readonly withdrawn: Set<Text>,
+}
 
 // The segments are in order from oldest to newest.
-pub fn Index.of(take segments: List<Segment>) -> Index {
+pub fn Index.of(take segments: List<Segment>, take withdrawn: Set<Text>) -> Index {
   catalogs = List.filled_by(segments.size, number => catalog_of(segments[number], number))
-  Index { segments, catalogs }
+  Index { segments, catalogs, withdrawn }
 }
 
 fn catalog_of(segment: Segment, number: Size) -> Catalog {

@@ -21,6 +21,7 @@ type Command =
   | withdraw(index: cli.File, pages: Pages)
   | restore(index: cli.File, pages: Pages)  // let the next update index withdrawn pages again
   | merge(index: cli.File, MergeOptions)  // merge the index's files into one
+  | status(index: cli.File)  // count the pages and files, and list the withdrawn pages
   | search(index: cli.File, phrase: Text, SearchOptions)  // print the pages that have the phrase
 
 data MergeOptions {
@@ -49,6 +50,7 @@ fn run(command: Command) -> u8 {
     :withdraw(index, pages) => run_withdraw(index.path(), Set.of(pages))
     :restore(index, pages) => run_restore(index.path(), Set.of(pages))
     :merge(index, options) => run_merge(index.path(), options)
+    :status(index) => run_status(index.path())
     :search(index, phrase, options) => run_search(index.path(), phrase, options)
   }
 }
@@ -80,6 +82,17 @@ fn run_restore(index_folder: Path, names: Set<Text>) -> u8 {
 fn run_merge(index_folder: Path, options: MergeOptions) -> u8 {
   count = edits.merge(index_folder, kept: if options.extras { 1 } else { 0 })
   Console.print(if count == 0 { "nothing to merge" } else { "merged {count} files into one" })
+  0
+}
+
+fn run_status(index_folder: Path) -> u8 {
+  index = folder.open_index(index_folder)
+  files = index.segments.size.with_noun("file", "files")
+  Console.print("{count_pages(index.page_names().size)} in {files}")
+  for name in index.withdrawn.keys().sorted() {
+    Console.print("withdrawn: {printf.replace_control_chars(name)}")
+  }
+
   0
 }
 

@@ -215,3 +215,11 @@ test "a full merge writes what a build would, with no trace of a withdrawn page"
     for number in 1..=3 { expect read_file_bytes("ix/00000{number}.segment") is none }
   })
 }
+
+test "status shows when a merge is due, and what's withdrawn" with scenarios {
+  with_index(() => {
+    expect run_command("status ix") == CommandResult { stdout: "3 pages in 1 file\n" }
+    add_extras()
+    expect run_command("status ix").stdout == "2 pages in 3 files\nwithdrawn: index.html\n"
+  })
+}

@@ -1,6 +1,7 @@
 // These tests run the real main on a simulated machine.
 import server/scenarios {
-  CommandResult, read_file, read_file_bytes, remove_file, run_command, write_file,
+  CommandResult, check_all_or_nothing, check_concurrent, read_file, read_file_bytes, remove_file,
+  run_command, write_file,
 }
 
 // Runs a test's commands on a machine that has a small site, and its index in ix.
@@ -222,4 +223,44 @@ test "status shows when a merge is due, and what's withdrawn" with scenarios {
     add_extras()
     expect run_command("status ix").stdout == "2 pages in 3 files\nwithdrawn: index.html\n"
   })
+}
+
+// Each of these has work to do after `with_work_due`.
+table Change   | arguments: Str {
+  build        | "build ix site"
+  update       | "update ix site"
+  withdraw     | "withdraw ix news/rain.txt"
+  restore      | "restore ix index.html"
+  merge        | "merge ix"
+  merge_extras | "merge ix --extras"
+}
+
+const reads: List<Text> = ["search ix น้ำ", "status ix"]
+
+fn with_work_due(scene: fn()) {
+  with_index(() => {
+    add_extras()
+    write_file("site/new.txt", "น้ำตก")
+    scene()
+  })
+}
+
+test "whatever fails, the index is the old one or the new one" with scenarios {
+  change = each(Change.all)
+  with_work_due(() => check_all_or_nothing(change.arguments, reads: reads))
+}
+
+test "whatever fails, a first build makes a whole index or none" with scenarios {
+  with_index(() => check_all_or_nothing("build new site", reads: ["search new น้ำ"]))
+}
+
+test "two changes at once act as if one ran after the other" (first: Change, second: Change)
+    with scenarios {
+  with_work_due(() => check_concurrent(first.arguments, second.arguments, reads: reads))
+}
+
+test "a search beside a change sees the old index or the new one" with scenarios {
+  change = each(Change.all)
+  (first, second) = each((change.arguments, reads[0][..]), (reads[0][..], change.arguments))
+  with_work_due(() => check_concurrent(first, second, reads: reads))
 }

@@ -3,7 +3,7 @@
 import bytes { Bytes }
 import crc
 import io
-import ./chunks { Chunk, Damaged }
+import ./chunks { Chunk }
 import ./index { Index }
 import ./segment { Segment }
 
@@ -22,6 +22,9 @@ Manifest is Bytes { is_saved = true }
 // The folder has no manifest.
 pub data NoIndex { folder: Text }
 
+// A build can't mend this as it does a segment, since it wouldn't know which pages are withdrawn.
+pub data DamagedManifest { file: Text }
+
 fn manifest_path(folder: Path) -> Path { "{folder}/manifest" }
 
 fn segment_name(number: Int) -> Text { "{number.zero_pad(6)}.segment" }
@@ -35,7 +38,7 @@ fn is_segment_name(name: Str) -> Bool {
 fn read_manifest(folder: Path) -> Manifest? {
   path = manifest_path(folder)
   saved = io.read(path) catch io.Error { reason: :missing, .. } { return none }
-  decode_manifest(saved) else fail Damaged { file: "{path}" }
+  decode_manifest(saved) else fail DamagedManifest { file: "{path}" }
 }
 
 fn decode_manifest(saved: [u8]) -> Manifest? {
@@ -95,6 +98,9 @@ pub fn Editor.open_index(self) -> Index { open_listed(@folder, @manifest) }
 
 // Keeps the oldest `kept` segments, and replaces any others with a new one that `fill` writes.
 pub fn Editor.commit<E>(take self, kept: Size, fill: fn(edit segment.Writer) fails E | io.Error) {
+  claim before save_manifest(_, _) { write_segment returned _ }
+  claim before remove_unlisted(_, listed) { save_manifest(_, listed) returned _ }
+
   // No number is used twice, so a search that has an old manifest can't open a newer file.
   number = (@manifest.files.last()?.number else 0) + 1
   root = write_segment(segment_path(@folder, number), fill)
@@ -110,10 +116,16 @@ pub fn Editor.save_withdrawn(take self) {
 
 fn write_segment<E>(path: Path, fill: fn(edit segment.Writer) fails E | io.Error) -> Chunk {
   var writer = segment.Writer.create(path)
-  fill(edit writer)
-  root = writer.finish()
-  io.sync_parent(path)
-  root
+  {
+    fill(edit writer)
+    root = writer.finish()
+    io.sync_parent(path)
+    root
+  } catch e {
+    // Give a full disk its space back. If this fails too, the next change removes the file.
+    io.remove(path) catch _ {}
+    fail e
+  }
 }
 
 fn remove_unlisted(folder: Path, manifest: Manifest) {

@@ -97,6 +97,8 @@ fn run_status(index_folder: Path) -> u8 {
 }
 
 fn run_search(index_folder: Path, typed: Str, options: SearchOptions) -> u8 {
+  claim never uses files except [files.read]
+
   phrase = extract.tidy(typed)
   if phrase.is_empty() { fail EmptyPhrase {} }
   index = folder.open_index(index_folder)
@@ -118,7 +120,9 @@ fn main() -> u8 {
   run(command) catch e {
     print_error(match e {
       io.Error(error) => error.unquoted()
-      chunks.Damaged(damaged) => "{damaged.file} is damaged"
+      chunks.Damaged(damaged) => "{damaged.file} is damaged; build the index again"
+      folder.DamagedManifest(damaged) => "{damaged.file} is damaged, or isn't this program's; "
+        + "build in a new folder, and repeat any withdrawals"
       folder.NoIndex(missing) => "there's no index in {missing.folder}; make one with build"
       edits.WrongName(:not_indexed(name)) => "the index has no page {name}; nothing was withdrawn"
       edits.WrongName(:not_withdrawn(name)) => "{name} isn't withdrawn; nothing was restored"

@@ -1,7 +1,7 @@
 // These tests run the real main on a simulated machine.
 import server/scenarios {
-  CommandResult, check_all_or_nothing, check_concurrent, read_file, read_file_bytes, remove_file,
-  run_command, write_file,
+  CommandResult, main_host, check_all_or_nothing, check_concurrent, read_file, read_file_bytes,
+  remove_file, run_command, write_file,
 }
 
 // Runs a test's commands on a machine that has a small site, and its index in ix.
@@ -263,4 +263,48 @@ test "a search beside a change sees the old index or the new one" with scenarios
   change = each(Change.all)
   (first, second) = each((change.arguments, reads[0][..]), (reads[0][..], change.arguments))
   with_work_due(() => check_concurrent(first, second, reads: reads))
+}
+
+test "a full disk leaves the old index, and no part of the new one" with scenarios {
+  with_index(() => {
+    main_host().edit_disk(disk => disk.free_bytes = 100)
+    expect run_command("build ix site").exit_code == 2
+    expect read_file_bytes("ix/000002.segment") is none
+    expect found("ป่าไม้") == ["forest.htm"]
+  })
+}
+
+test "a damaged or missing segment is reported, and a build mends it" with scenarios {
+  with_index(() => {
+    add_extras()
+    remove_file("ix/000003.segment")  // This is the one that hides the withdrawn page.
+    expect run_command("search ix น้ำ") == refusal("ix/000003.segment: no such file or folder")
+    write_file("ix/000003.segment", read_file_bytes("ix/000002.segment") else panic("no update"))
+    for command in ["search ix น้ำ", "merge ix", "update ix site"] {
+      expect run_command(command) == refusal("ix/000003.segment is damaged; build the index again")
+    }
+
+    expect run_command("build ix site").exit_code == 0
+    expect found("น้ำ") == ["forest.htm", "news/rain.txt"]
+  })
+}
+
+test "a damaged manifest is reported, and never replaced" with scenarios {
+  with_index(() => {
+    add_extras()
+    sound = read_file_bytes("ix/manifest") else panic("there's no manifest")
+    expected = refusal(
+      "ix/manifest is damaged, or isn't this program's; "
+        + "build in a new folder, and repeat any withdrawals"
+    )
+
+    for at in 0..sound.size {
+      var damaged = copy sound
+      damaged[at] ^= 1
+      write_file("ix/manifest", damaged)
+      expect run_command("search ix น้ำ") == expected
+      write_file("ix/manifest", sound[..at])
+      expect run_command("build ix site") == expected
+    }
+  })
 }

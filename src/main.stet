@@ -34,14 +34,16 @@ data SearchOptions {
 }
 
 type Pages = List<Text> where it.size > 0
-type Limit = Size where it >= 1, "must be at least 1"
+type Limit = Int where it >= 1
 
 Command is cli.Cli
 MergeOptions is cli.Cli
 SearchOptions is cli.Cli { limit as "-n --limit N", excerpts as "-e --excerpts N" }
 
-// The phrase has nothing in it but spaces and invisible characters.
-data EmptyPhrase {}
+table BadPhrase | message: Str {
+  empty         | "the phrase is empty"
+  not_utf8      | "the phrase isn't UTF-8"
+}
 
 fn run(command: Command) -> u8 {
   match command {
@@ -96,11 +98,18 @@ fn run_status(index_folder: Path) -> u8 {
   0
 }
 
+fn read_phrase(typed: Str) -> Text {
+  // A terminal that's set to TIS-620 sends bytes that tidying would take for spaces.
+  if system.raw_name_bytes(typed).utf8() is none { fail BadPhrase.not_utf8 }
+  phrase = extract.tidy(typed)
+  if phrase.is_empty() { fail BadPhrase.empty }
+  phrase
+}
+
 fn run_search(index_folder: Path, typed: Str, options: SearchOptions) -> u8 {
   claim never uses files except [files.read]
 
-  phrase = extract.tidy(typed)
-  if phrase.is_empty() { fail EmptyPhrase {} }
+  phrase = read_phrase(typed)
   index = folder.open_index(index_folder)
   hits = search.find_pages(index, phrase)
   shown = hits.first_items(options.limit else hits.size)
@@ -126,7 +135,7 @@ fn main() -> u8 {
       folder.NoIndex(missing) => "there's no index in {missing.folder}; make one with build"
       edits.WrongName(:not_indexed(name)) => "the index has no page {name}; nothing was withdrawn"
       edits.WrongName(:not_withdrawn(name)) => "{name} isn't withdrawn; nothing was restored"
-      EmptyPhrase(_) => "the phrase is empty"
+      BadPhrase(problem) => problem.message
     })
 
     exit_failed

@@ -29,6 +29,22 @@ expect 0 'ข่าว/ฝน.txt (1 match)
   ฝนตก[น้ำท่วม]' search ix น้ำท่วม
 expect 1 '' search ix ความลับ
 
+# A phrase in TIS-620 is refused, and isn't searched for without those bytes.
+expect 2 '' search ix "$(printf 'ฝน\271\351\323')"
+
+# A file's name needn't be UTF-8.
+old_name=$(printf '\271\351\323.txt')
+echo 'ชื่อเก่า' > "site/$old_name"
+expect 0 'indexed 1 page' update ix site
+expect 0 'withdrew 1 page' withdraw ix "$old_name"
+expect 1 '' search ix ชื่อเก่า
+rm "site/$old_name"
+
+# The site may be named by a link, and the index may be inside it.
+ln -s site current
+expect 0 'indexed 2 pages' build current/search current
+(cd site && expect 0 'indexed 0 pages' update search .)
+
 # With its folders the wrong way round, a build makes nothing.
 expect 2 '' build new-site new-index
 test ! -e new-site

@@ -70,8 +70,8 @@ pub fn open_index(folder: Path) -> Index {
   }
 }
 
-// The right to change an index, which one command has at a time.
-// A change to `withdrawn` is saved by `commit` or `save_withdrawn`.
+// The right to change an index, which one command has at a time. A change to `withdrawn` is saved
+// by `commit` or `save_withdrawn`.
 pub type Editor { folder: Path, lock: io.Lock, manifest: Manifest, pub withdrawn: Set<Text> }
 
 pub fn Editor.open(folder: Path) -> Editor {
@@ -83,7 +83,17 @@ pub fn Editor.open(folder: Path) -> Editor {
 pub fn Editor.open_or_create(folder: Path) -> Editor {
   io.make_folders(folder)
   lock = io.lock("{folder}/")
-  Editor.recover(folder, lock, read_manifest(folder) else Manifest {})
+  Editor.recover(folder, lock, read_manifest(folder) else first_manifest(folder))
+}
+
+// A first build that was cut short leaves only segment 1. Any other shows that a manifest has been
+// lost, and starting afresh would bring back the pages that it withdrew.
+fn first_manifest(folder: Path) -> Manifest {
+  if io.list_names(folder).any(name => is_segment_name(name) and name != segment_name(1)) {
+    fail DamagedManifest { file: "{manifest_path(folder)}" }
+  }
+
+  Manifest {}
 }
 
 // Clears up after a command that was cut short. The manifest that it saved may not be durable yet,

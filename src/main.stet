@@ -130,7 +130,7 @@ fn main() -> u8 {
     print_error(match e {
       io.Error(error) => error.unquoted()
       chunks.Damaged(damaged) => "{damaged.file} is damaged; build the index again"
-      folder.DamagedManifest(damaged) => "{damaged.file} is damaged, or isn't this program's; "
+      folder.DamagedManifest(damaged) => "{damaged.file} is lost, damaged or another program's; "
         + "build in a new folder, and repeat any withdrawals"
       folder.NoIndex(missing) => "there's no index in {missing.folder}; make one with build"
       edits.WrongName(:not_indexed(name)) => "the index has no page {name}; nothing was withdrawn"

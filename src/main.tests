@@ -289,12 +289,12 @@ test "a damaged or missing segment is reported, and a build mends it" with scena
   })
 }
 
-test "a damaged manifest is reported, and never replaced" with scenarios {
+test "a lost or damaged manifest is reported, and never replaced" with scenarios {
   with_index(() => {
     add_extras()
     sound = read_file_bytes("ix/manifest") else panic("there's no manifest")
     expected = refusal(
-      "ix/manifest is damaged, or isn't this program's; "
+      "ix/manifest is lost, damaged or another program's; "
         + "build in a new folder, and repeat any withdrawals"
     )
 
@@ -306,5 +306,8 @@ test "a damaged manifest is reported, and never replaced" with scenarios {
       write_file("ix/manifest", sound[..at])
       expect run_command("build ix site") == expected
     }
+
+    remove_file("ix/manifest")
+    expect run_command("build ix site") == expected
   })
 }

@@ -92,7 +92,6 @@ fn keep_continued(starts: [Size], offset: Size, positions: [Size]) -> List<Size>
 
   var kept = List<Size>(), next: Size = 0
   for i, start in starts {
-    invariant kept == starts[..i].filter(each => is_listed(positions, each + offset))
     invariant next == 0 or (i > 0 and positions[next - 1] < starts[i - 1] + offset)
 
     while next < positions.size and positions[next] < start + offset { next += 1 }

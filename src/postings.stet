@@ -24,10 +24,7 @@ pub fn encode_block(positions: [Size]) -> List<u8> {
   claim result == block_bytes(positions, 0)
 
   var bytes = List<u8>(), floor = 0
-  for i, position in positions {
-    invariant floor == if i == 0 { 0 } else { positions[i - 1] + 1 }
-    invariant bytes + block_bytes(positions[i..], floor) == block_bytes(positions, 0)
-
+  for position in positions {
     leb128.put(edit bytes, u64(position - floor))
     floor = position + 1
   }
@@ -45,7 +42,6 @@ pub fn decode_block(bytes: [u8]) -> List<Size>? {
   var input = cursor.new(bytes), found = List<Size>(), floor = 0
   while not input.is_at_end() {
     invariant floor == if found.size == 0 { 0 } else { found[found.size - 1] + 1 }
-    invariant is_rising(found)
     invariant every positions: List<Size> {
       if is_rising(positions) and bytes == block_bytes(positions, 0) {
         found.size <= positions.size

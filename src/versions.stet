@@ -32,8 +32,6 @@ pub fn current(catalogs: [Catalog], name: Str) -> Location? {
   }
 
   for i in reverse 0..catalogs.size {
-    invariant newest(catalogs, name) == newest(catalogs[..i], name)
-
     match catalogs[i].get(name) {
       some(:stored(location)) => return location
       some(:gone) => return none

@@ -16,3 +16,27 @@
 5. A search reads only the lists it needs, and changes nothing.
 6. If a command is cut short, or runs beside another, I get the old index or the new one, never a mix.
 7. A damaged index is reported, and never gives me a wrong answer.
+
+## Other rules
+- A page's text is its title and what's between its tags. Attributes, comments, scripts, styles,
+  templates and what stands in for frames aren't searched. Text that CSS or `hidden` hides is.
+- The edge of a paragraph, a cell or another block counts as a space, and inline markup doesn't.
+- In pages and phrases alike, a run of spaces or control characters is one space, none counts at
+  either end, and invisible characters such as the zero-width space are dropped.
+- The combining marks of other scripts are attached too. A mark after a space joins the space.
+- Overlapping matches all count, so `นานา` is in `นานานา` twice. No match crosses from page to page.
+- Pages with as many matches as each other are printed in the order of their names.
+- An excerpt has up to 24 groups on each side of its first match.
+- Links inside the site, and files and folders whose names start with a dot, aren't indexed.
+- A file that's valid UTF-8 is read as that, whatever its `<meta>` says. Any other needs a byte
+  order mark or, in HTML, a declared charset. Encodings are never guessed.
+- A page whose encoding can't be read is left out, and its old copy is no longer searched. A file
+  or folder that can't be read at all fails the command, which then changes nothing.
+- An update compares text, not dates, and writes no file if nothing has changed.
+- A deleted page comes back when its file does. A withdrawal goes by name, so it doesn't follow a
+  file that's renamed.
+- `withdraw` refuses a name that's neither indexed nor withdrawn, and `restore` one that isn't
+  withdrawn. Either then changes nothing.
+- Commands that change an index wait their turn. A search never waits.
+- If the index's `manifest` is lost or damaged, even a build refuses, since that file lists the
+  withdrawn pages. The webmaster builds in a new folder, and withdraws them again.

@@ -246,6 +246,7 @@ fn with_work_due(scene: fn()) {
 }
 
 test "whatever fails, the index is the old one or the new one" with scenarios {
+  set_time_limit(120s)
   change = each(Change.all)
   with_work_due(() => check_all_or_nothing(change.arguments, reads: reads))
 }
@@ -256,6 +257,7 @@ test "whatever fails, a first build makes a whole index or none" with scenarios 
 
 test "two changes at once act as if one ran after the other" (first: Change, second: Change)
     with scenarios {
+  set_time_limit(120s)
   with_work_due(() => check_concurrent(first.arguments, second.arguments, reads: reads))
 }
 

@@ -59,12 +59,14 @@ phrase, 0.2 s for a word that's on every page, and 2 s for the single letter า
 - From a list's skip table, a search picks all the blocks that could continue a match, and no
   others. Given their positions, it keeps exactly the matches that do continue.
 - A search only returns a page's copy if no newer index file replaces it or marks it as gone.
+  Reading from the files which pages they mention is only tested.
 - The plan for a merge gives every page the copy that it had before, and revives none that's gone.
   That the merged file follows the plan is only tested.
 - The list of files that a build or an update indexes has no page that's on the withdrawn list.
   Keeping that list is only tested.
-- A change switches to its new file only after writing it, and removes the files that it replaces
-  only after the switch. A search writes no file.
+- A change takes its steps in a safe order: write the new file, switch to it, remove the old ones.
+  What each step does is only tested.
+- A search writes no file.
 
 ## What's tested, or checked as it runs
 - That a whole search finds exactly what a plain scan does is tested: on generated pages, after

@@ -12,7 +12,7 @@ pub data Hit { name: Text, location: Location, starts: List<Size> }
 // Returns the pages with the most matches first, and otherwise by name.
 pub fn find_pages(index: Index, phrase: Str) -> List<Hit> {
   claim if succeeds {
-    every hit in result { index.locate(hit.name) == hit.location }
+    every hit in result { versions.current(index.catalogs, hit.name) == hit.location }
   }
 
   var hits = List<Hit>()

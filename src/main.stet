@@ -8,6 +8,7 @@ import ./edits
 import ./extract
 import ./folder
 import ./search
+import ./segment { Segment }
 
 const exit_no_match: u8 = 1
 const exit_failed: u8 = 2
@@ -108,6 +109,7 @@ fn read_phrase(typed: Str) -> Text {
 
 fn run_search(index_folder: Path, typed: Str, options: SearchOptions) -> u8 {
   claim never uses files except [files.read]
+  claim if options.limit is some(limit) { Segment.read_page.calls.size <= limit }
 
   phrase = read_phrase(typed)
   index = folder.open_index(index_folder)

@@ -55,6 +55,26 @@ test "a search can print fewer pages and excerpts" with scenarios {
   })
 }
 
+// Damages the stored text of the page that has these words, so that a search fails if it reads it.
+fn spoil_page(words: Str) {
+  var saved = read_file_bytes("ix/000001.segment") else panic("there's no segment")
+  at = saved.find_bytes(words) else panic("no page has {words}")
+  saved[at] ^= 1
+  write_file("ix/000001.segment", saved)
+}
+
+test "a search reads the stored text of only the pages that it prints" with scenarios {
+  with_index(() => {
+    best = run_command("search ix น้ำ --limit 1")
+    expect best.exit_code == 0
+    spoil_page("ป่าไม้")
+    expect found("น้ำ") == ["index.html", "news/rain.txt"]
+    spoil_page("ฝนตกน้ำท่วม")
+    expect run_command("search ix น้ำ --limit 1") == best
+    expect run_command("search ix น้ำ --limit 2").exit_code == 2
+  })
+}
+
 test "a page can't send control characters to the terminal" with scenarios {
   with_index(() => {
     write_file("site/a\n.html", "<title>\u{1b}c</title>&#27;cลับ")

@@ -88,3 +88,21 @@ test "a search reads no page, no other list and no block that it can skip" {
   expect find(segment, "กาข").is_empty()
   expect find(segment, "กา") fails chunks.Damaged { .. }
 }
+
+test "a search for one group reads no list of a pair that starts with another" {
+  segment = segment_of(["กานก่านกนก"])
+  for pair in ["าน", "นก่", "ก่า", "นก"] {
+    spoil((segment.find_list(pair) else panic("it's in the page")).skip_table)
+  }
+
+  spoil(segment.pages[0].page)
+  expect find(segment, "ก") == [0, 6, 8]
+  expect find(segment, "ก่") fails chunks.Damaged { .. }
+}
+
+test "a search stops reading once no match is left" {
+  segment = segment_of(["กขค", "งกข", "งจ", "งจ", "งจ", "คง", "คง"])
+  spoil((segment.find_list("งจ") else panic("it's in the pages")).skip_table)
+  expect find(segment, "ขคงจ").is_empty()
+  expect find(segment, "งจฉ").is_empty()
+}

@@ -4,6 +4,7 @@ import ./excerpts
 import ./groups
 import ./index { Index }
 import ./phrase as phrases
+import ./segment { Segment }
 import ./versions { Location }
 
 // A page that has the phrase. `starts` has the number of the group at which each match starts.
@@ -14,6 +15,8 @@ pub fn find_pages(index: Index, phrase: Str) -> List<Hit> {
   claim if succeeds {
     every hit in result { versions.current(index.catalogs, hit.name) == hit.location }
   }
+
+  claim Segment.read_page never called
 
   var hits = List<Hit>()
   for number, segment in index.segments {

@@ -59,3 +59,31 @@ test "damage to any byte is noticed, and so is a file that's cut short" {
     expect read_everything(root) fails chunks.Damaged { file: "segment" }
   }
 }
+
+// Returns the numbers of the dictionary's sections that `look_up` reads. It may read nothing else.
+fn Segment.sections_read(self, look_up: fn() fails chunks.Damaged | io.Error) -> List<Int> {
+  earlier = Disk.read_at.calls.size
+  look_up()
+  Disk.read_at.calls[earlier..].map(call => {
+    number = @sections.find_where(entry => entry.section.offset == call.args.at)
+    Int(number else panic("that isn't a section"))
+  })
+}
+
+test "a lookup reads only the part of the dictionary that could have its pairs" {
+  // The pairs of each of these groups fill two sections, and come before all the others.
+  others = List.filled_by(128, i => "{Char.of(u32(0x4e00 + i)) else panic("it's a character")}")
+  text = others.map(other => "ก{other}ค{other}ง{other}").join("")
+  segment = Segment.open("segment", write([text]))
+  expect segment.sections.size == 12
+
+  // A section's first pair doesn't show where the one before it ends, so that one is read too.
+  expect segment.sections_read(() => _ = segment.lists_starting("ก")) == [0, 1]
+  expect segment.sections_read(() => _ = segment.lists_starting("ค")) == [1, 2, 3]
+  expect segment.sections_read(() => _ = segment.lists_starting("ง")) == [3, 4, 5]
+  expect segment.sections_read(() => _ = segment.lists_starting("ข")) == [1]
+  expect segment.sections_read(() => _ = segment.lists_starting("!")) == []
+  for i, other in others {
+    expect segment.sections_read(() => _ = segment.find_list("ค{other}")) == [2 + i / 64]
+  }
+}

@@ -6,14 +6,15 @@ import ./search
 with Fs, Disk, FileInfo, FileControl = FakeDisk.new()
 
 table Name | file: Str {
-  a        | "a.txt"
-  b        | "b.txt"
-  c        | "c.txt"
+  a        | "a.html"
+  b        | "b.html"
+  c        | "c.html"
 }
 
 type Step =
   | write(Name, List<Letter>)
   | publish(Name, List<Letter>)  // a write and then an update
+  | retitle(Name)  // moves the page's text into its title or out of it, and then updates
   | delete(Name)
   | update
   | build
@@ -23,26 +24,31 @@ type Step =
 
 type Kept = Size where it <= 2
 
-// What the webmaster believes: the files on the site, and the text that's searched.
+// What the webmaster believes: the files on the site, and the pages that are searched.
 type Model {
-  site: Map<Text, Text> = Map(),
-  searched: Map<Text, Text> = Map(),
+  site: Map<Text, Page> = Map(),
+  searched: Map<Text, Page> = Map(),
   withdrawn: Set<Text> = Set(),
 }
 
 fn Model.refresh(edit self) {
   @searched = Map()
-  for name, text in @site {
-    if not @withdrawn.has(name) { @searched[name] = text }
+  for name, page in @site {
+    if not @withdrawn.has(name) { @searched[name] = page }
   }
+}
+
+fn Model.write(edit self, name: Name, text: Str, is_title: Bool) {
+  @site[name.file] = Page { title: if is_title { text } else { "" }, text }
+  io.save("site/{name.file}", if is_title { "<title>{text}</title>" } else { "<p>{text}" })
 }
 
 // Takes the step in both the model and the real index.
 fn Model.apply(edit self, step: Step) {
   match step {
-    :write(name, letters) | :publish(name, letters) => {
-      @site[name.file] = spell(letters)
-      io.save("site/{name.file}", spell(letters))
+    :write(name, letters) | :publish(name, letters) => @write(name, spell(letters), false)
+    :retitle(name) => if @site.get(name.file) is some(page) {
+      @write(name, page.text, is_title: page.title.is_empty())
     }
     :delete(name) => {
       _ = @site.swap_remove(name.file)
@@ -67,7 +73,7 @@ fn Model.apply(edit self, step: Step) {
     :merge(kept) => _ = merge("ix", kept)
   }
 
-  if step is :update | :publish(_, _) {
+  if step is :update | :publish(_, _) | :retitle(_) {
     _ = update("ix", "site")
     @refresh()
   }
@@ -78,8 +84,12 @@ fn only(name: Name) -> Set<Text> { Set.of([copy name.file]) }
 fn Model.check(self, phrases: [Text]) {
   index = folder.open_index("ix")
   expect index.page_names() == @searched.keys().sorted()
+  for name, page in @searched {
+    expect index.read_page(index.locate(name) else panic("it's among the names")) == page
+  }
+
   for phrase in phrases {
-    expected = @searched.map((name, text) => (copy name, model.scan(text, phrase)))
+    expected = @searched.map((name, page) => (copy name, model.scan(page.text, phrase)))
     found =
       search.find_pages(index, phrase).map(hit => (copy hit.name, hit.starts.map(at => Int(at))))
     expect found.sorted() == expected.filter(((_, starts)) => not starts.is_empty()).sorted()

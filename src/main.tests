@@ -153,6 +153,19 @@ test "an update writes nothing if no text has changed" with scenarios {
   })
 }
 
+test "an update notices a new title, though the text is the same, and a merge keeps it"
+    with scenarios {
+  with_index(() => {
+    write_file("site/forest.htm", "<title>ก</title><p>ข")
+    expect run_command("update ix site").stdout == "indexed 1 page\n"
+    write_file("site/forest.htm", "<title>ก ข</title>")
+    for command in ["update ix site", "merge ix --extras", "merge ix"] {
+      expect run_command(command).exit_code == 0
+      expect run_command("search ix ข").stdout == "forest.htm (1 match) ก ข\n  ก [ข]\n"
+    }
+  })
+}
+
 test "the old copy of a page that can no longer be read isn't searched" with scenarios {
   with_index(() => {
     write_file("site/forest.htm", [0xb9, 0xe9, 0xd3])

@@ -55,6 +55,15 @@ test "a search can print fewer pages and excerpts" with scenarios {
   })
 }
 
+test "a search prints three excerpts of a page, unless it's told otherwise" with scenarios {
+  with_index(() => {
+    write_file("site/long.txt", "ลับ{"-".repeat(60)}".repeat(5))
+    expect run_command("update ix site").exit_code == 0
+    expect run_command("search ix ลับ").stdout.count("[ลับ]") == 3
+    expect run_command("search ix ลับ --excerpts 9").stdout.count("[ลับ]") == 5
+  })
+}
+
 // Damages the stored text of the page that has these words, so that a search fails if it reads it.
 fn spoil_page(words: Str) {
   var saved = read_file_bytes("ix/000001.segment") else panic("there's no segment")

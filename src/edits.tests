@@ -1,3 +1,4 @@
+import file_details
 import system { FakeDisk }
 import ./folder
 import ./model { Letter, spell }
@@ -115,4 +116,15 @@ test "after any commands, a search finds what a scan of the newest pages does" (
     state.apply(step)
     state.check(phrases)
   }
+}
+
+test "a file or folder that can't be read fails the command, and no page is lost" {
+  io.make_folders("site/news")
+  io.save("site/news/rain.txt", "ฝน")
+  _ = build("ix", "site")
+  closed: Path = each("site/news", "site/news/rain.txt")
+  file_details.chmod(closed, 0)
+  expect update("ix", "site") fails io.Error { reason: :denied, .. }
+  expect build("ix", "site") fails io.Error { reason: :denied, .. }
+  expect folder.open_index("ix").page_names() == ["news/rain.txt"]
 }

@@ -28,6 +28,11 @@ test "what a browser doesn't show isn't text" {
   expect text_of(`<a href="ลับ">ก</a>`) == "ก"
 }
 
+test "what stands in for a frame isn't text" {
+  element = each("iframe", "noembed", "noframes")
+  expect text_of("ก<{element}>ลับ</{element}>ข").replace(" ", "") == "กข"
+}
+
 test "a plain file has no markup" {
   expect page("\u{feff}<b>ก</b>\r\n&amp;\n".bytes, :plain)
     == Page { title: "", text: "<b>ก</b> &amp;" }

@@ -333,6 +333,44 @@ test "a damaged or missing segment is reported, and a build mends it" with scena
   })
 }
 
+test "with any byte of a segment damaged, a command is refused or does what it always did"
+    with scenarios {
+  set_time_limit(120s)
+  scenarios.run(main, autostart: false, files: [("site/a.txt", "กาก".bytes)], () => {
+    expect run_command("build ix site").exit_code == 0
+    sound = read_file_bytes("ix/000001.segment") else panic("there's no segment")
+    refused = refusal("ix/000001.segment is damaged; build the index again")
+    commands = ["search ix ก", "search ix าก", "update ix site", "status ix"]
+    outcomes = commands.map(command => run_command(command))
+    for at in 0..sound.size {
+      var damaged = copy sound, is_noticed = false
+      damaged[at] ^= 1
+      write_file("ix/000001.segment", damaged)
+      for i, command in commands {
+        outcome = run_command(command)
+        expect outcome == outcomes[i] or outcome == refused
+        if outcome == refused { is_noticed = true }
+      }
+
+      // Between them, the commands read the whole file.
+      expect is_noticed
+    }
+  })
+}
+
+test "an update or a merge that meets a damaged page is refused, and changes nothing"
+    with scenarios {
+  with_index(() => {
+    add_extras()
+    spoil_page("ฝนตกน้ำท่วม")
+    manifest = read_file_bytes("ix/manifest")
+    for command in ["update ix site", "merge ix"] {
+      expect run_command(command) == refusal("ix/000001.segment is damaged; build the index again")
+      expect read_file_bytes("ix/manifest") == manifest
+    }
+  })
+}
+
 test "a lost or damaged manifest is reported, and never replaced" with scenarios {
   with_index(() => {
     add_extras()
@@ -353,5 +391,7 @@ test "a lost or damaged manifest is reported, and never replaced" with scenarios
 
     remove_file("ix/manifest")
     expect run_command("build ix site") == expected
+    expect run_command("update ix site") == refusal("there's no index in ix; make one with build")
+    expect read_file_bytes("ix/000003.segment") is not none
   })
 }

@@ -67,26 +67,67 @@ pub proof fn block_reads_back(positions: [Size]) {
 
 pub data Block { first: Size, bytes: List<u8> }
 
+// Whether a list of these positions takes this many blocks.
+pub spec fn fills(positions: [Size], blocks: Int) -> Bool {
+  (blocks - 1) * block_size < positions.size <= blocks * block_size
+}
+
+// The positions that go in one of a list's blocks.
+pub spec fn part(positions: [Size], number: Int) -> [Size] {
+  from = min(max(number, 0) * block_size, positions.size)
+  positions[from..min(from + block_size, positions.size)]
+}
+
+// Whether these are the first position and the bytes of one of a list's blocks.
+pub spec fn is_block(first: Int, bytes: [u8], positions: [Size], number: Int) -> Bool {
+  0 <= number * block_size < positions.size
+    and first == positions[number * block_size]
+    and bytes == block_bytes(part(positions, number), 0)
+}
+
 // Builds a list. Each block is encoded as soon as it's full, which keeps a large site in memory at
 // two or three bytes a position.
-pub type Writer { pub readonly count: Size = 0, full: List<Block> = [], pending: List<Size> = [] }
-  claim is_rising(@pending)
+pub type Writer {
+  pub readonly count: Size = 0,
+  pub readonly added: ProofOnly<List<Size>> = proof_only([]),
+  full: List<Block> = [],
+  pending: List<Size> = [],
+}
+  claim is_rising(@pending) and is_rising(@added) and @count == @added.size
+  claim @pending.size <= block_size and (@pending.is_empty() == @added.is_empty())
+  claim @added.size == @full.size * block_size + @pending.size
+    and @pending == @added[@full.size * block_size..]
+  claim every number, block in @full { is_block(block.first, block.bytes, @added, number) }
 
-pub fn Writer.new() -> Writer { Writer {} }
+pub fn Writer.new() -> Writer {
+  claim result.added.is_empty()
+
+  Writer {}
+}
 
 pub fn Writer.add(edit self, position: Size) {
   require @pending.is_empty() or @pending[@pending.size - 1] < position
 
+  claim @added == old @added + [position]
+
   if @pending.size == block_size {
+    prove @pending == part(@added, @full.size)
     @full.push(Block { first: @pending[0], bytes: encode_block(@pending) })
     @pending.clear()
   }
 
+  prove every number in 0..@full.size { part(@added + [position], number) == part(@added, number) }
   @pending.push(position)
   @count += 1
+  @added = proof_only(@added + [position])
 }
 
 pub fn Writer.blocks(self) -> List<Block> {
+  // The blocks have every position that was added, and no other.
+  claim fills(@added, result.size)
+  claim every number, block in result { is_block(block.first, block.bytes, @added, number) }
+
   first = @pending.first() else return []
+  prove @pending == part(@added, @full.size)
   @full + [Block { first, bytes: encode_block(@pending) }]
 }

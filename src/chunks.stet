@@ -8,18 +8,52 @@ const buffer_size = 1 << 20
 
 pub data Chunk { offset: Size, size: Size, checksum: u32 }
 
+// What the chunk holds, in a file that has these bytes.
+pub spec fn Chunk.bytes_in(self, file: [u8]) -> [u8] {
+  if @offset + @size <= file.size { file[@offset..@offset + @size] } else { [] }
+}
+
 // A file of the index doesn't hold what was written to it.
 pub data Damaged { file: Text }
 
-pub type Writer { file: io.File, buffer: List<u8> = [], size: Size = 0 }
+// `written` is what the file will hold, once the buffer has been added to it.
+pub type Writer {
+  file: io.File,
+  buffer: List<u8> = [],
+  size: Size = 0,
+  pub readonly written: ProofOnly<List<u8>> = proof_only([]),
+}
+  claim @size == @written.size
+    and @buffer.size <= @size
+    and @buffer == @written[@size - @buffer.size..]
+
+// Whether a file that has these bytes starts with all that's been put so far. A chunk's claims are
+// about every such file, so that they still hold when more has been put.
+pub spec fn Writer.leads_to(self, file: [u8]) -> Bool { @written.is_prefix_of(file) }
 
 // Fails if there's a file at `path` already.
 pub fn Writer.create(path: Path) -> Writer { Writer { file: io.create_new(path, replacing: none) } }
 
 pub fn Writer.put(edit self, contents: [u8]) -> Chunk {
+  claim @written == old @written + contents
+
+  // The file gets all that leaves the buffer, and nothing else.
+  claim io.File.add.calls.size <= 1
+  claim before io.File.add(_, added) { added == old @buffer + contents }
+  claim if succeeds {
+    @buffer == if io.File.add called { [] } else { old @buffer + contents }
+  }
+
+  claim every file: List<u8> {
+    if @leads_to(file) {
+      (old self).leads_to(file) and (fails or result.bytes_in(file) == contents)
+    }
+  }
+
   chunk = Chunk { offset: @size, size: contents.size, checksum: crc.crc32c(0, contents) }
   @buffer.extend(contents)
   @size += contents.size
+  @written = proof_only(@written + contents)
   if @buffer.size >= buffer_size {
     @file.add(@buffer)
     @buffer.clear()
@@ -30,6 +64,10 @@ pub fn Writer.put(edit self, contents: [u8]) -> Chunk {
 
 // Makes the file's bytes durable, though not its name.
 pub fn Writer.finish(take self) {
+  claim before io.File.add(_, added) { added == old @buffer and not io.File.add called }
+  claim before io.File.sync(_) { io.File.add returned _ }
+  claim if succeeds { io.File.sync returned _ }
+
   @file.add(@buffer)
   @file.sync()
 }

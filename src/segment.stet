@@ -7,9 +7,12 @@
 //                   section. This is the root
 //
 // Positions count groups, and run on from one page to the next.
+part segment_layout
+
 import bytes { Bytes }
 import ./chunks { Chunk }
 import ./groups
+import ./plain_scan
 import ./postings
 
 const section_size = 64
@@ -35,45 +38,172 @@ SkipTable is Bytes { is_saved = true }
 Section is Bytes { is_saved = true }
 Directory is Bytes { is_saved = true }
 
+// `added` has the pages so far, and `pairs` the pair at each of their positions.
 pub type Writer {
   file: chunks.Writer,
   pages: List<PageEntry> = [],
   gone: List<Text> = [],
   lists: Map<Text, postings.Writer> = Map(),
   position: Size = 0,
+  pub readonly added: ProofOnly<List<Page>> = proof_only([]),
+  pairs: ProofOnly<List<Text>> = proof_only([]),
+}
+  claim @position == @pairs.size and is_laid_out(@pages, @added, @pairs)
+  claim are_lists_of(@lists, @pairs)
+  claim every file: List<u8> {
+    if @file.leads_to(file) { are_stored(file, @pages, @added) }
+  }
+
+pub fn Writer.create(path: Path) -> Writer {
+  claim if succeeds { result.added.is_empty() and result.gone.is_empty() }
+
+  Writer { file: chunks.Writer.create(path) }
 }
 
-pub fn Writer.create(path: Path) -> Writer { Writer { file: chunks.Writer.create(path) } }
-
 pub fn Writer.add_page(edit self, name: Str, page: Page) {
+  claim if succeeds {
+    @added == old @added + [page] and @pages[@pages.size - 1].name == name
+  }
+
+  claim (old @pages).is_prefix_of(@pages) and @gone == old @gone
+
   @pages.push(PageEntry { name, start: @position, page: @file.put(bytes.encode(page)) })
-  for pair in groups.pairs(page.text) {
+  spec entry = @pages[@pages.size - 1]
+  @added = proof_only(@added + [page])
+  for n, pair in groups.pairs(page.text) {
+    invariant @position == @pairs.size and @pairs.size == entry.start + n
+    invariant (old @pairs).is_prefix_of(@pairs)
+    invariant every k in 0..n { @pairs[entry.start + k] == groups.pair(page.text, k) }
+    invariant are_lists_of(@lists, @pairs)
+
+    spec before = @lists
     @lists.get_or_insert_by(pair, () => postings.Writer.new()).add(@position)
     @position += 1
+    proof lists_grow(before, @lists, @pairs, pair)
+    @pairs = proof_only(@pairs + [pair])
   }
+
+  proof layout_grows(old @pages, old @added, old @pairs, entry, page, @pairs)
 }
 
 // Hides the copies of this page that are in older segments.
-pub fn Writer.mark_gone(edit self, name: Str) { @gone.push(name) }
+pub fn Writer.mark_gone(edit self, name: Str) {
+  claim @gone == old @gone + [name] and @pages == old @pages and @added == old @added
+
+  @gone.push(name)
+}
 
 // Writes the rest of the file, and returns its root, which is needed to open it.
 pub fn Writer.finish(take self) -> Chunk {
+  // The file is a sound segment of the pages that were added.
+  claim if succeeds {
+    any chunks.Writer.finish(done) returned _ {
+      every whole: List<u8> {
+        if done.leads_to(whole) { (old self).is_saved_in(whole, result) }
+      }
+    }
+  }
+
+  spec writer = self
   Writer { file: unfinished, pages, gone, lists, .. } = take self
   var file = unfinished
-  entries = lists.keys().sorted().map(pair => put_list(edit file, pair, lists[pair]))
-  sections = entries.chunks(section_size).map(some_entries => SectionEntry {
-    first_pair: some_entries[0].pair,
-    section: file.put(bytes.encode(Section { lists: some_entries })),
-  })
+  entries = put_lists(edit file, lists)
+  sections = put_dictionary(edit file, entries)
+  directory = Directory { pages, gone, sections }
+  root = file.put(bytes.encode(directory))
+  prove every whole: List<u8> {
+    if file.leads_to(whole) { writer.is_saved_in(whole, root) }
+  } by {
+    segment_is_saved(writer, whole, entries, directory, root)
+  }
 
-  root = file.put(bytes.encode(Directory { pages, gone, sections }))
   file.finish()
   root
 }
 
+fn put_lists(edit file: chunks.Writer, lists: Map<Text, postings.Writer>) -> List<ListEntry> {
+  claim if succeeds {
+    is_sorted(result) and every pair, _ in lists { has_list(result, pair) }
+  }
+
+  claim every whole: List<u8> {
+    if succeeds and file.leads_to(whole) {
+      (old file).leads_to(whole) and every entry in result {
+        lists.get(entry.pair) is some(list) and is_list(whole, entry, list.added)
+      }
+    }
+  }
+
+  pairs = lists.keys().sorted()
+  var entries = List<ListEntry>()
+  for n, pair in pairs {
+    invariant entries.size == n and every k in 0..n { entries[k].pair == pairs[k] }
+    invariant every whole: List<u8> {
+      if file.leads_to(whole) {
+        (old file).leads_to(whole) and every entry in entries {
+          lists.get(entry.pair) is some(list) and is_list(whole, entry, list.added)
+        }
+      }
+    }
+
+    entries.push(put_list(edit file, pair, lists[pair]))
+  }
+
+  prove every pair, _ in lists { pairs.has(pair) }
+  prove every n, pair in pairs { has_list(entries, pair) } by { prove entries[n].pair == pair }
+  entries
+}
+
 fn put_list(edit file: chunks.Writer, pair: Str, list: postings.Writer) -> ListEntry {
-  skips = list.blocks().map(block => Skip { first: block.first, block: file.put(block.bytes) })
+  claim if succeeds { result.pair == pair and result.count == list.added.size }
+  claim every whole: List<u8> {
+    if succeeds and file.leads_to(whole) {
+      (old file).leads_to(whole) and is_list(whole, result, list.added)
+    }
+  }
+
+  var skips = List<Skip>()
+  for n, block in list.blocks() {
+    invariant skips.size == n
+    invariant every whole: List<u8> {
+      if file.leads_to(whole) {
+        (old file).leads_to(whole)
+          and every k, skip in skips { is_skip(whole, skip, list.added, k) }
+      }
+    }
+
+    skips.push(Skip { first: block.first, block: file.put(block.bytes) })
+  }
+
   ListEntry { pair, count: list.count, skip_table: file.put(bytes.encode(SkipTable { skips })) }
+}
+
+fn put_dictionary(edit file: chunks.Writer, entries: [ListEntry]) -> List<SectionEntry> {
+  claim every whole: List<u8> {
+    if succeeds and file.leads_to(whole) {
+      (old file).leads_to(whole) and are_sections(whole, result, entries)
+    }
+  }
+
+  var sections = List<SectionEntry>()
+  for n in 0..entries.size.ceil_div(section_size) {
+    invariant sections.size == n
+    invariant every whole: List<u8> {
+      if file.leads_to(whole) {
+        (old file).leads_to(whole)
+          and every k, entry in sections { is_section(whole, entry, entries, k) }
+      }
+    }
+
+    section = Section { lists: entries[n * section_size..].first_items(section_size) }
+    prove section.lists == section_of(entries, n)
+    sections.push(SectionEntry {
+      first_pair: section.lists[0].pair,
+      section: file.put(bytes.encode(section)),
+    })
+  }
+
+  sections
 }
 
 // An open segment. Only its directory is in memory, and the rest is read when it's asked for.

@@ -1,0 +1,177 @@
+// What a sound segment holds. The writer is proved to make one, and the reader to find what's in
+// one. This is only for claims, and none of it runs.
+part of segment
+
+// A segment's bytes, and what they stand for. `pairs` has the pair of groups at each position.
+pub spec data Contents {
+  file: List<u8>,
+  pages: List<Page>,
+  pairs: List<Text>,
+  dictionary: List<ListEntry>,
+}
+
+// Whether a file that has these bytes and this root is a sound segment of what was added.
+spec fn Writer.is_saved_in(self, file: [u8], root: Chunk) -> Bool {
+  any contents: Contents {
+    contents.file == file and contents.pages == @added and is_segment(contents, root, @pages, @gone)
+  }
+}
+
+spec fn is_segment(contents: Contents, root: Chunk, pages: [PageEntry], gone: [Text]) -> Bool {
+  any saved: Directory {
+    bytes.spells(root.bytes_in(contents.file), saved)
+      and saved.pages == pages
+      and saved.gone == gone
+      and is_sound(contents, pages, saved.sections)
+  }
+}
+
+spec fn is_sound(contents: Contents, pages: [PageEntry], sections: [SectionEntry]) -> Bool {
+  is_laid_out(pages, contents.pages, contents.pairs)
+    and are_stored(contents.file, pages, contents.pages)
+    and are_sections(contents.file, sections, contents.dictionary)
+    and has_lists(contents)
+}
+
+// The dictionary has one list for each pair, and each list has all of its pair's positions.
+pub spec fn has_lists(contents: Contents) -> Bool {
+  contents.pairs.size <= 1 << 56
+    and is_sorted(contents.dictionary)
+    and (every pair in contents.pairs { has_list(contents.dictionary, pair) })
+    and every list in contents.dictionary {
+      is_list(contents.file, list, positions_of(contents.pairs, list.pair))
+    }
+}
+
+pub spec fn is_sorted(lists: [ListEntry]) -> Bool {
+  every i in 0..lists.size {
+    every j in i + 1..lists.size { lists[i].pair < lists[j].pair }
+  }
+}
+
+pub spec fn has_list(lists: [ListEntry], pair: [u8]) -> Bool {
+  any list in lists { list.pair == pair }
+}
+
+// The pages' pairs follow each other, with none between them.
+pub spec fn is_laid_out(entries: [PageEntry], pages: [Page], pairs: [Text]) -> Bool {
+  entries.size == pages.size and start_of(entries, pairs, 0) == 0 and every n in 0..pages.size {
+    start_of(entries, pairs, n + 1) == entries[n].start + groups.count(pages[n].text)
+      and plain_scan.has_text(pairs, entries[n].start, pages[n].text)
+  }
+}
+
+// The first position of page `n`, or after the last page, the number of positions.
+pub spec fn start_of(entries: [PageEntry], pairs: [Text], n: Int) -> Int {
+  if 0 <= n < entries.size { entries[n].start } else { pairs.size }
+}
+
+spec fn are_stored(file: [u8], entries: [PageEntry], pages: [Page]) -> Bool {
+  entries.size == pages.size
+    and every n, entry in entries { bytes.spells(entry.page.bytes_in(file), pages[n]) }
+}
+
+// Each position that has this pair.
+pub spec fn positions_of(pairs: [Text], pair: [u8]) -> [Size] {
+  last = pairs.last() else return []
+  before = positions_of(pairs[..pairs.size - 1], pair)
+  if last == pair and pairs.size <= 1 << 56 { before + [Size(pairs.size - 1)] } else { before }
+}
+
+spec fn are_lists_of(lists: Map<Text, postings.Writer>, pairs: [Text]) -> Bool {
+  (every pair in pairs { lists.has(pair) }) and every pair: Text {
+    if lists.get(pair) is some(list) {
+      list.added == positions_of(pairs, pair)
+    } else {
+      positions_of(pairs, pair).is_empty()
+    }
+  }
+}
+
+pub spec fn is_skip(file: [u8], skip: Skip, positions: [Size], n: Int) -> Bool {
+  postings.is_block(skip.first, skip.block.bytes_in(file), positions, n)
+}
+
+pub spec fn are_skips(file: [u8], skips: [Skip], positions: [Size]) -> Bool {
+  postings.fills(positions, skips.size)
+    and every n, skip in skips { is_skip(file, skip, positions, n) }
+}
+
+// The entry leads to a skip table, and that to the blocks of these positions.
+pub spec fn is_list(file: [u8], list: ListEntry, positions: [Size]) -> Bool {
+  any saved: SkipTable {
+    bytes.spells(list.skip_table.bytes_in(file), saved) and are_skips(file, saved.skips, positions)
+  }
+}
+
+spec fn section_of(dictionary: [ListEntry], n: Int) -> [ListEntry] {
+  from = min(max(n, 0) * section_size, dictionary.size)
+  dictionary[from..min(from + section_size, dictionary.size)]
+}
+
+spec fn is_section(file: [u8], entry: SectionEntry, dictionary: [ListEntry], n: Int) -> Bool {
+  0 <= n * section_size < dictionary.size
+    and entry.first_pair == dictionary[n * section_size].pair
+    and any saved: Section {
+      bytes.spells(entry.section.bytes_in(file), saved) and saved.lists == section_of(dictionary, n)
+    }
+}
+
+spec fn are_sections(file: [u8], sections: [SectionEntry], dictionary: [ListEntry]) -> Bool {
+  dictionary.size <= sections.size * section_size
+    and every n, entry in sections { is_section(file, entry, dictionary, n) }
+}
+
+proof fn lists_grow(
+  before: Map<Text, postings.Writer>,
+  after: Map<Text, postings.Writer>,
+  pairs: [Text],
+  pair: Text,
+) {
+  require are_lists_of(before, pairs), pairs.size < 1 << 56
+  require after.get(pair) is some(list)
+    and list.added == positions_of(pairs, pair) + [Size(pairs.size)]
+  require every other: Text {
+    other == pair or identical(after.get(other), before.get(other))
+  }
+
+  claim are_lists_of(after, pairs + [pair])
+}
+
+proof fn layout_grows(
+  entries: [PageEntry],
+  pages: [Page],
+  pairs: [Text],
+  entry: PageEntry,
+  page: Page,
+  longer: [Text],
+) {
+  require is_laid_out(entries, pages, pairs), entry.start == pairs.size, pairs.is_prefix_of(longer)
+  require longer.size == pairs.size + groups.count(page.text)
+  require plain_scan.has_text(longer, entry.start, page.text)
+
+  claim is_laid_out(entries + [entry], pages + [page], longer)
+}
+
+proof fn segment_is_saved(
+  writer: Writer,
+  file: [u8],
+  dictionary: [ListEntry],
+  directory: Directory,
+  root: Chunk,
+) {
+  require directory.pages == writer.pages, directory.gone == writer.gone
+  require bytes.spells(root.bytes_in(file), directory), are_stored(file, writer.pages, writer.added)
+  require are_sections(file, directory.sections, dictionary), is_sorted(dictionary)
+  require every pair, _ in writer.lists { has_list(dictionary, pair) }
+  require every entry in dictionary {
+    writer.lists.get(entry.pair) is some(list) and is_list(file, entry, list.added)
+  }
+
+  claim writer.is_saved_in(file, root)
+
+  contents = Contents { file, pages: writer.added, pairs: writer.pairs, dictionary }
+  prove has_lists(contents)
+  prove is_sound(contents, writer.pages, directory.sections)
+  prove is_segment(contents, root, writer.pages, writer.gone)
+}

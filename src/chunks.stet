@@ -80,11 +80,18 @@ pub fn Reader.open(path: Path) -> Reader {
   Reader { file, size }
 }
 
+// Whether every read of this file so far has agreed with these bytes.
+pub spec fn Reader.holds(self, file: [u8]) -> Bool { io.holds(@file.name, file) }
+
 pub fn Reader.damaged(self) -> Damaged { Damaged { file: @file.name } }
 
 pub fn Reader.read(self, chunk: Chunk) -> List<u8> {
   claim if succeeds {
     result.size == chunk.size and crc.crc32c(0, result) == chunk.checksum
+  }
+
+  claim every file: List<u8> {
+    if succeeds and @holds(file) { result == chunk.bytes_in(file) }
   }
 
   if chunk.offset + chunk.size > @size { fail @damaged() }

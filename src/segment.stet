@@ -215,6 +215,12 @@ pub type Segment {
 }
 
 pub fn Segment.open(path: Path, root: Chunk) -> Segment {
+  claim every contents: Contents, entries: List<PageEntry>, hidden: List<Text> {
+    if succeeds and result.is_read_from(contents) and is_segment(contents, root, entries, hidden) {
+      result.pages == entries and result.gone == hidden and result.holds(contents)
+    }
+  }
+
   file = chunks.Reader.open(path)
   Directory { pages, gone, sections } = file.decode<Directory>(root)
   Segment { file, pages, gone, sections }
@@ -224,35 +230,120 @@ pub fn Segment.damaged(self) -> chunks.Damaged { @file.damaged() }
 
 // Returns the number of the page that a position is in.
 pub fn Segment.page_at(self, position: Size) -> Size {
+  claim if succeeds {
+    result < @pages.size
+      and @pages[result].start <= position
+      and (result == @pages.size - 1 or position < @pages[result + 1].start)
+  }
+
   Size.of(@pages.partition_point(page => page.start <= position) - 1) else fail @damaged()
 }
 
-pub fn Segment.read_page(self, number: Size) -> Page { @file.decode<Page>(@pages[number].page) }
+pub fn Segment.read_page(self, number: Size) -> Page {
+  claim every contents: Contents {
+    if succeeds and @holds(contents) { contents.pages.get(number) == result }
+  }
+
+  @file.decode<Page>(@pages[number].page)
+}
 
 // Returns none if the pair is nowhere in this segment.
 pub fn Segment.find_list(self, pair: Str) -> ListEntry? {
-  entry = try @sections.get(@sections.partition_point(entry => entry.first_pair <= pair) - 1)
-  @file.decode<Section>(entry.section).lists.first_where(list => list.pair == pair)
+  claim every contents: Contents {
+    if succeeds and @holds(contents) {
+      if result is some(list) {
+        list.pair == pair and contents.dictionary.has(list)
+      } else {
+        not has_list(contents.dictionary, pair)
+      }
+    }
+  }
+
+  number = @sections.partition_point(entry => entry.first_pair <= pair) - 1
+  prove every contents: Contents {
+    if @holds(contents) and has_list(contents.dictionary, pair) {
+      number >= 0 and has_list(section_of(contents.dictionary, number), pair)
+    }
+  } by {
+    section_has_pair(contents, @sections, number, pair)
+  }
+
+  if number < 0 { return none }
+  @read_section(number).first_where(list => list.pair == pair)
+}
+
+fn Segment.read_section(self, number: Size) -> List<ListEntry> {
+  claim every contents: Contents {
+    if succeeds and @holds(contents) { result == section_of(contents.dictionary, number) }
+  }
+
+  @file.decode<Section>(@sections[number].section).lists
 }
 
 // Returns the lists of all the pairs whose first group is `group`.
 pub fn Segment.lists_starting(self, group: Str) -> List<ListEntry> {
+  claim every contents: Contents {
+    if succeeds and @holds(contents) { result == starting(contents.dictionary, group) }
+  }
+
   // The first of them may be in the middle of a section, whose own first pair is then lower.
   first = max(@sections.partition_point(entry => entry.first_pair <= group) - 1, 0)
+  prove every contents: Contents {
+    if @holds(contents) {
+      starting(before_section(contents.dictionary, first), group).is_empty()
+    }
+  } by {
+    none_start_before(contents, @sections, first, group)
+  }
+
   var found = List<ListEntry>()
-  for entry in @sections[first..] {
-    if entry.first_pair > group and not entry.first_pair.starts_with(group) { break }
-    for list in @file.decode<Section>(entry.section).lists {
-      if list.pair.starts_with(group) and groups.end_of(list.pair, 0) == group.size {
-        found.push(list)
+  for number in first..@sections.size {
+    invariant every contents: Contents {
+      if @holds(contents) {
+        found == starting(before_section(contents.dictionary, number), group)
       }
     }
+
+    entry = @sections[number]
+    if entry.first_pair > group and not entry.first_pair.starts_with(group) {
+      prove every contents: Contents {
+        if @holds(contents) { found == starting(contents.dictionary, group) }
+      } by {
+        none_start_after(contents, @sections, number, group)
+      }
+
+      break
+    }
+
+    lists = @read_section(number)
+    prove every contents: Contents {
+      if @holds(contents) {
+        starting(before_section(contents.dictionary, number + 1), group)
+          == found + starting(lists, group)
+      }
+    } by {
+      one_more_section(contents.dictionary, number, group)
+    }
+
+    found.append(keep_starting(lists, group))
   }
 
   found
 }
 
+fn keep_starting(lists: [ListEntry], group: Str) -> List<ListEntry> {
+  claim result == starting(lists, group)
+
+  lists.filter(list => list.pair.starts_with(group) and groups.end_of(list.pair, 0) == group.size)
+}
+
 pub fn Segment.read_skips(self, list: ListEntry) -> List<Skip> {
+  claim every contents: Contents {
+    if succeeds and @holds(contents) and contents.dictionary.has(list) {
+      are_skips(contents.file, result, positions_of(contents.pairs, list.pair))
+    }
+  }
+
   @file.decode<SkipTable>(list.skip_table).skips
 }
 

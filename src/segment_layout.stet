@@ -10,6 +10,15 @@ pub spec data Contents {
   dictionary: List<ListEntry>,
 }
 
+// Whether this is a sound segment, and every read of its file so far has agreed with `contents`.
+pub spec fn Segment.holds(self, contents: Contents) -> Bool {
+  @is_read_from(contents) and is_sound(contents, @pages, @sections)
+}
+
+spec fn Segment.is_read_from(self, contents: Contents) -> Bool {
+  contents.file.size <= Size.max_items() and @file.holds(contents.file)
+}
+
 // Whether a file that has these bytes and this root is a sound segment of what was added.
 spec fn Writer.is_saved_in(self, file: [u8], root: Chunk) -> Bool {
   any contents: Contents {
@@ -109,6 +118,15 @@ spec fn section_of(dictionary: [ListEntry], n: Int) -> [ListEntry] {
   dictionary[from..min(from + section_size, dictionary.size)]
 }
 
+spec fn before_section(dictionary: [ListEntry], n: Int) -> [ListEntry] {
+  dictionary[..min(max(n, 0) * section_size, dictionary.size)]
+}
+
+// The lists of the pairs whose first group is `group`.
+pub spec fn starting(lists: [ListEntry], group: [u8]) -> [ListEntry] {
+  lists.filter(list => groups.first_group(list.pair) == group)
+}
+
 spec fn is_section(file: [u8], entry: SectionEntry, dictionary: [ListEntry], n: Int) -> Bool {
   0 <= n * section_size < dictionary.size
     and entry.first_pair == dictionary[n * section_size].pair
@@ -174,4 +192,76 @@ proof fn segment_is_saved(
   prove has_lists(contents)
   prove is_sound(contents, writer.pages, directory.sections)
   prove is_segment(contents, root, writer.pages, writer.gone)
+}
+
+proof fn section_has_pair(contents: Contents, sections: [SectionEntry], n: Int, pair: [u8]) {
+  require are_sections(contents.file, sections, contents.dictionary), is_sorted(contents.dictionary)
+  require -1 <= n < sections.size, has_list(contents.dictionary, pair)
+  require n == -1 or not pair.less(sections[n].first_pair)
+  require n + 1 == sections.size or pair.less(sections[n + 1].first_pair)
+
+  claim n >= 0 and has_list(section_of(contents.dictionary, n), pair)
+
+  if contents.dictionary.find_where(list => list.pair == pair) is some(at) {
+    prove n == -1 or is_section(contents.file, sections[n], contents.dictionary, n)
+    prove n + 1 == sections.size
+      or is_section(contents.file, sections[n + 1], contents.dictionary, n + 1)
+    prove n * section_size <= at < (n + 1) * section_size
+    prove section_of(contents.dictionary, n)[at - n * section_size].pair == pair
+  }
+}
+
+proof fn none_start_before(contents: Contents, sections: [SectionEntry], n: Int, group: [u8]) {
+  require are_sections(contents.file, sections, contents.dictionary), is_sorted(contents.dictionary)
+  require n == 0 or (0 < n < sections.size and not group.less(sections[n].first_pair))
+
+  claim starting(before_section(contents.dictionary, n), group).is_empty()
+
+  if n > 0 {
+    prove is_section(contents.file, sections[n], contents.dictionary, n)
+    prove every list in before_section(contents.dictionary, n) {
+      groups.first_group(list.pair) != group
+    } by {
+      prove list.pair.bytes.less(group)
+      prefix_order(group, list.pair, list.pair)
+    }
+  }
+}
+
+proof fn none_start_after(contents: Contents, sections: [SectionEntry], n: Int, group: [u8]) {
+  require are_sections(contents.file, sections, contents.dictionary), is_sorted(contents.dictionary)
+  require 0 <= n < sections.size, group.less(sections[n].first_pair)
+  require not group.is_prefix_of(sections[n].first_pair)
+
+  claim starting(before_section(contents.dictionary, n), group)
+    == starting(contents.dictionary, group)
+
+  prove is_section(contents.file, sections[n], contents.dictionary, n)
+
+  rest = contents.dictionary[n * section_size..]
+  prove every list in rest { groups.first_group(list.pair) != group } by {
+    prove not list.pair.bytes.less(sections[n].first_pair)
+    prefix_order(group, list.pair, sections[n].first_pair)
+  }
+
+  prove starting(rest, group).is_empty()
+  prove contents.dictionary == before_section(contents.dictionary, n) + rest
+}
+
+// The texts that start with a prefix come just after it, with no others among them.
+proof fn prefix_order(prefix: [u8], text: [u8], other: [u8]) {
+  claim if prefix.is_prefix_of(text) { not text.less(prefix) }
+  claim if prefix.is_prefix_of(text) and prefix.less(other) and not prefix.is_prefix_of(other) {
+    text.less(other)
+  }
+}
+
+proof fn one_more_section(dictionary: [ListEntry], n: Int, group: [u8]) {
+  require n >= 0
+
+  claim starting(before_section(dictionary, n + 1), group)
+    == starting(before_section(dictionary, n), group) + starting(section_of(dictionary, n), group)
+
+  prove before_section(dictionary, n + 1)
+    == before_section(dictionary, n) + section_of(dictionary, n)
 }

@@ -249,10 +249,11 @@ pub fn Segment.read_page(self, number: Size) -> Page {
 
 // Returns none if the pair is nowhere in this segment.
 pub fn Segment.find_list(self, pair: Str) -> ListEntry? {
+  claim if succeeds and result is some(list) { list.pair == pair }
   claim every contents: Contents {
     if succeeds and @holds(contents) {
       if result is some(list) {
-        list.pair == pair and contents.dictionary.has(list)
+        contents.dictionary.has(list)
       } else {
         not has_list(contents.dictionary, pair)
       }
@@ -282,6 +283,10 @@ fn Segment.read_section(self, number: Size) -> List<ListEntry> {
 
 // Returns the lists of all the pairs whose first group is `group`.
 pub fn Segment.lists_starting(self, group: Str) -> List<ListEntry> {
+  claim if succeeds {
+    every list in result { groups.first_group(list.pair) == group }
+  }
+
   claim every contents: Contents {
     if succeeds and @holds(contents) { result == starting(contents.dictionary, group) }
   }
@@ -350,14 +355,47 @@ pub fn Segment.read_skips(self, list: ListEntry) -> List<Skip> {
 // Returns the positions in these blocks, which are some of one list's, in order.
 pub fn Segment.read_blocks(self, skips: [Skip]) -> List<Size> {
   claim if succeeds { postings.is_rising(result) }
+  claim every contents: Contents, pair: Text {
+    if succeeds and @holds(contents) and are_of_list(contents, skips, pair) {
+      are_blocks_read(contents, skips, pair, result)
+    }
+  }
 
   var positions = List<Size>()
-  for skip in skips {
-    block = postings.decode_block(@file.read(skip.block)) else fail @damaged()
+  for i, skip in skips {
+    invariant postings.is_rising(positions)
+    invariant every contents: Contents, pair: Text {
+      if @holds(contents) and are_of_list(contents, skips, pair) {
+        are_blocks_read(contents, skips[..i], pair, positions)
+      }
+    }
+
+    block = @read_block(skip)
     if block.first() != skip.first { fail @damaged() }
     if positions.last() is some(last) and last >= skip.first { fail @damaged() }
+    prove every contents: Contents, pair: Text {
+      if @holds(contents) and are_of_list(contents, skips, pair) {
+        are_blocks_read(contents, skips[..i + 1], pair, positions + block)
+      }
+    } by {
+      one_more_block(contents, skips, i, pair, positions, block)
+    }
+
     positions.extend(block)
   }
 
   positions
+}
+
+fn Segment.read_block(self, skip: Skip) -> List<Size> {
+  claim if succeeds { postings.is_rising(result) }
+  claim every contents: Contents, pair: Text, n: Int {
+    if succeeds
+        and @holds(contents)
+        and is_skip(contents.file, skip, positions_of(contents.pairs, pair), n) {
+      result == postings.part(positions_of(contents.pairs, pair), n)
+    }
+  }
+
+  postings.decode_block(@file.read(skip.block)) else fail @damaged()
 }

@@ -82,6 +82,11 @@ spec fn are_stored(file: [u8], entries: [PageEntry], pages: [Page]) -> Bool {
 
 // Each position that has this pair.
 pub spec fn positions_of(pairs: [Text], pair: [u8]) -> [Size] {
+  claim postings.is_rising(result) and every at in result { plain_scan.has_pair(pairs, at, pair) }
+  claim every at in 0..min(pairs.size, 1 << 56) {
+    if pairs[at] == pair { result.has(at) }
+  }
+
   last = pairs.last() else return []
   before = positions_of(pairs[..pairs.size - 1], pair)
   if last == pair and pairs.size <= 1 << 56 { before + [Size(pairs.size - 1)] } else { before }
@@ -104,6 +109,27 @@ pub spec fn is_skip(file: [u8], skip: Skip, positions: [Size], n: Int) -> Bool {
 pub spec fn are_skips(file: [u8], skips: [Skip], positions: [Size]) -> Bool {
   postings.fills(positions, skips.size)
     and every n, skip in skips { is_skip(file, skip, positions, n) }
+}
+
+// Whether each of the skips is that of one of the blocks of this pair's list.
+pub spec fn are_of_list(contents: Contents, skips: [Skip], pair: [u8]) -> Bool {
+  every skip in skips {
+    any n: Int {
+      is_skip(contents.file, skip, positions_of(contents.pairs, pair), n)
+    }
+  }
+}
+
+// Whether `found` has all of these blocks' positions, and none that isn't the pair's.
+pub spec fn are_blocks_read(contents: Contents, skips: [Skip], pair: [u8], found: [Size]) -> Bool {
+  positions = positions_of(contents.pairs, pair)
+  (every at in found { positions.has(at) }) and every skip in skips {
+    every n: Int {
+      if is_skip(contents.file, skip, positions, n) {
+        every at in postings.part(positions, n) { found.has(at) }
+      }
+    }
+  }
 }
 
 // The entry leads to a skip table, and that to the blocks of these positions.
@@ -264,4 +290,26 @@ proof fn one_more_section(dictionary: [ListEntry], n: Int, group: [u8]) {
 
   prove before_section(dictionary, n + 1)
     == before_section(dictionary, n) + section_of(dictionary, n)
+}
+
+proof fn one_more_block(
+  contents: Contents,
+  skips: [Skip],
+  i: Int,
+  pair: [u8],
+  found: [Size],
+  block: [Size],
+) {
+  require 0 <= i < skips.size,
+    are_of_list(contents, skips, pair),
+    are_blocks_read(contents, skips[..i], pair, found)
+  require every n: Int {
+    if is_skip(contents.file, skips[i], positions_of(contents.pairs, pair), n) {
+      block == postings.part(positions_of(contents.pairs, pair), n)
+    }
+  }
+
+  claim are_blocks_read(contents, skips[..i + 1], pair, found + block)
+
+  prove every at in block { positions_of(contents.pairs, pair).has(at) }
 }

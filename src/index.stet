@@ -1,11 +1,31 @@
 // An index as it was at one moment: its open segments, and which of their pages count.
-import ./segment { Page, Segment }
+import ./segment { Contents, Page, Segment }
 import ./versions { Catalog, Location }
 
 pub type Index {
   pub readonly segments: List<Segment>,
   pub readonly catalogs: List<Catalog>,
   pub readonly withdrawn: Set<Text>,
+}
+  claim @catalogs.size == @segments.size
+    and every number, segment in @segments { is_catalog_of(@catalogs[number], segment, number) }
+
+// The catalog mentions just the pages that the segment stores or hides, and says which.
+spec fn is_catalog_of(catalog: Catalog, segment: Segment, number: Int) -> Bool {
+  every name: Text {
+    match catalog.get(name) {
+      some(:stored(location)) => location.segment == number
+        and segment.pages.get(location.page)?.name == name
+        and not segment.gone.has(name)
+      some(:gone) => segment.gone.has(name)
+      none => not segment.gone.has(name) and every entry in segment.pages { entry.name != name }
+    }
+  }
+}
+
+// Whether each segment is sound, and every read of it so far has agreed with its contents in `all`.
+pub spec fn Index.holds(self, all: [Contents]) -> Bool {
+  all.size == @segments.size and every number, segment in @segments { segment.holds(all[number]) }
 }
 
 // The segments are in order from oldest to newest.
@@ -15,16 +35,49 @@ pub fn Index.of(take segments: List<Segment>, take withdrawn: Set<Text>) -> Inde
 }
 
 fn catalog_of(segment: Segment, number: Size) -> Catalog {
+  claim is_catalog_of(result, segment, number)
+
   var catalog: Catalog = Map()
   for page, entry in segment.pages {
+    invariant every name: Text {
+      match catalog.get(name) {
+        some(:stored(location)) =>
+          location.segment == number and segment.pages.get(location.page)?.name == name
+        some(:gone) => false
+        none => every earlier in segment.pages[..page] { earlier.name != name }
+      }
+    }
+
     catalog[entry.name] = :stored(Location { segment: number, page })
   }
 
-  for name in segment.gone { catalog[name] = :gone }
+  spec stored = catalog
+  for i, name in segment.gone {
+    invariant every other: Text {
+      if segment.gone[..i].has(other) {
+        catalog.get(other) is some(:gone)
+      } else {
+        catalog.get(other) == stored.get(other)
+      }
+    }
+
+    catalog[name] = :gone
+  }
+
   catalog
 }
 
-pub fn Index.locate(self, name: Str) -> Location? { versions.current(@catalogs, name) }
+pub fn Index.locate(self, name: Str) -> Location? {
+  claim result == versions.newest(@catalogs, name)
+
+  // It's a page of that name.
+  claim if result is some(location) {
+    @segments.get(location.segment) is some(segment)
+      and segment.pages.get(location.page)?.name == name
+  }
+
+  versions.current(@catalogs, name)
+}
 
 pub fn Index.read_page(self, location: Location) -> Page {
   @segments[location.segment].read_page(location.page)

@@ -9,7 +9,7 @@ pub type Entry = stored(Location) | gone
 // What one segment says of each page that it mentions.
 pub type Catalog = Map<Text, Entry>
 
-spec fn newest(catalogs: [Catalog], name: Str) -> Location? {
+pub spec fn newest(catalogs: [Catalog], name: Str) -> Location? {
   if catalogs.size == 0 { return none }
   match catalogs[catalogs.size - 1].get(name) {
     some(:stored(location)) => location

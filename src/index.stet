@@ -70,13 +70,16 @@ fn catalog_of(segment: Segment, number: Size) -> Catalog {
 pub fn Index.locate(self, name: Str) -> Location? {
   claim result == versions.newest(@catalogs, name)
 
-  // It's a page of that name.
-  claim if result is some(location) {
+  versions.current(@catalogs, name)
+}
+
+pub proof fn Index.newest_has_its_name(self, name: Str) {
+  claim if versions.newest(@catalogs, name) is some(location) {
     @segments.get(location.segment) is some(segment)
       and segment.pages.get(location.page)?.name == name
   }
 
-  versions.current(@catalogs, name)
+  prove versions.current(@catalogs, name) == versions.newest(@catalogs, name)
 }
 
 pub fn Index.read_page(self, location: Location) -> Page {

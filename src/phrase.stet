@@ -272,7 +272,7 @@ fn blocks_needed(skips: [Skip], starts: [Size], offset: Size) -> List<Size> {
   needed
 }
 
-spec fn is_listed(positions: [Size], position: Int) -> Bool {
+pub spec fn is_listed(positions: [Size], position: Int) -> Bool {
   any at in positions { at == position }
 }
 

@@ -1,7 +1,7 @@
 // The commands that change an index.
 import io
 import ./folder { Editor }
-import ./segment { Page }
+import ./segment { Page, Writer }
 import ./site as sites
 import ./versions
 
@@ -35,10 +35,16 @@ pub fn build(index_folder: Path, site: Path) -> Summary {
 // Adds a segment that has the pages whose text has changed, and hides those that have left the
 // site. A page that can no longer be read is hidden too, since its old copy is out of date.
 pub fn update(index_folder: Path, site: Path) -> Summary {
+  claim before Writer.add_page(_, name, _) {
+    last folder.read_manifest returned found and not folder.is_withdrawn(found, name)
+  }
+
   editor = Editor.open(index_folder)
   index = editor.open_index()
   var changed = List<(Text, Page)>(), present = Set<Text>(), unreadable = List<Text>()
   for file in sites.list_pages(site, editor.withdrawn) {
+    invariant every (name, _) in changed { not editor.withdrawn.has(name) }
+
     page = file.read() else {
       unreadable.push(file.name)
       continue
@@ -62,6 +68,20 @@ pub fn update(index_folder: Path, site: Path) -> Summary {
 
 // Hides the pages at once, and keeps later updates and builds from indexing them.
 pub fn withdraw(index_folder: Path, names: Set<Text>) {
+  claim before folder.save_manifest(_, saved) {
+    every name in names { saved.withdrawn.has(name) }
+  }
+
+  claim before folder.save_manifest(_, saved) {
+    last folder.read_manifest returned found and folder.keeps_withdrawn(found, saved)
+  }
+
+  claim Writer.add_page never called
+  claim before Writer.finish(writer) {
+    last folder.read_manifest returned found
+      and every name in names { folder.is_withdrawn(found, name) or writer.gone.has(name) }
+  }
+
   var editor = Editor.open(index_folder)
   index = editor.open_index()
   fresh = names.difference(editor.withdrawn)
@@ -72,12 +92,22 @@ pub fn withdraw(index_folder: Path, names: Set<Text>) {
   if fresh.is_empty() { return }
   editor.withdrawn.add_all(fresh)
   editor.commit(index.segments.size, (edit writer) => {
-    for name in fresh { writer.mark_gone(name) }
+    for name in fresh {
+      invariant every other in fresh { _rest.has(other) or writer.gone.has(other) }
+
+      writer.mark_gone(name)
+    }
   })
 }
 
 // Lets the next update or build index the pages. Their old copies stay hidden.
 pub fn restore(index_folder: Path, names: Set<Text>) {
+  claim before folder.save_manifest(_, saved) {
+    last folder.read_manifest returned some(was) and saved.files == was.files and every name: Text {
+      saved.withdrawn.has(name) == (was.withdrawn.has(name) and not names.has(name))
+    }
+  }
+
   var editor = Editor.open(index_folder)
   for name in names {
     if not editor.withdrawn.has(name) { fail WrongName.not_withdrawn(name) }

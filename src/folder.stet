@@ -19,6 +19,16 @@ data Manifest { files: List<SegmentFile> = [], withdrawn: Set<Text> = Set() }
 
 Manifest is Bytes { is_saved = true }
 
+pub spec fn is_withdrawn(found: Manifest?, name: Str) -> Bool {
+  found is some(manifest) and manifest.withdrawn.has(name)
+}
+
+pub spec fn keeps_withdrawn(before: Manifest?, after: Manifest) -> Bool {
+  if before is some(manifest) {
+    every name in manifest.withdrawn { after.withdrawn.has(name) }
+  }
+}
+
 // The folder has no manifest.
 pub data NoIndex { folder: Text }
 
@@ -75,12 +85,22 @@ pub fn open_index(folder: Path) -> Index {
 pub type Editor { folder: Path, lock: io.Lock, manifest: Manifest, pub withdrawn: Set<Text> }
 
 pub fn Editor.open(folder: Path) -> Editor {
+  claim if succeeds {
+    last read_manifest returned found
+      and every name: Text { result.withdrawn.has(name) == is_withdrawn(found, name) }
+  }
+
   if not io.exists(folder) { fail NoIndex { folder: "{folder}" } }
   lock = io.lock("{folder}/")
   Editor.recover(folder, lock, read_manifest(folder) else fail NoIndex { folder: "{folder}" })
 }
 
 pub fn Editor.open_or_create(folder: Path) -> Editor {
+  claim if succeeds {
+    last read_manifest returned found
+      and every name: Text { result.withdrawn.has(name) == is_withdrawn(found, name) }
+  }
+
   io.make_folders(folder)
   lock = io.lock("{folder}/")
   Editor.recover(folder, lock, read_manifest(folder) else first_manifest(folder))
@@ -99,6 +119,11 @@ fn first_manifest(folder: Path) -> Manifest {
 // Clears up after a command that was cut short. The manifest that it saved may not be durable yet,
 // and has to be before the files that it replaced are removed.
 fn Editor.recover(folder: Path, take lock: io.Lock, take manifest: Manifest) -> Editor {
+  claim if succeeds {
+    identical(result.manifest, old manifest)
+      and identical(result.withdrawn, (old manifest).withdrawn)
+  }
+
   io.sync(folder)
   remove_unlisted(folder, manifest)
   Editor { folder, lock, withdrawn: manifest.withdrawn, manifest }
@@ -110,6 +135,14 @@ pub fn Editor.open_index(self) -> Index { open_listed(@folder, @manifest) }
 pub fn Editor.commit<E>(take self, kept: Size, fill: fn(edit segment.Writer) fails E | io.Error) {
   claim before save_manifest(_, _) { write_segment returned _ }
   claim before remove_unlisted(_, listed) { save_manifest(_, listed) returned _ }
+  claim if succeeds { save_manifest returned _ }
+  claim before save_manifest(_, saved) {
+    saved.withdrawn == @withdrawn
+      and saved.files.size == kept + 1
+      and saved.files[..kept] == @manifest.files[..kept]
+      and last write_segment returned root
+      and saved.files[kept].root == root
+  }
 
   // No number is used twice, so a search that has an old manifest can't open a newer file.
   number = (@manifest.files.last()?.number else 0) + 1

@@ -47,6 +47,18 @@ table BadPhrase | message: Str {
 }
 
 fn run(command: Command) -> u8 {
+  // Only `restore` takes a page off the withdrawn list.
+  claim before folder.save_manifest(_, saved) {
+    command is :restore(_, _)
+      or last folder.read_manifest returned found and folder.keeps_withdrawn(found, saved)
+  }
+
+  // No page on that list is indexed. A merge only copies pages, and has claims of its own.
+  claim before segment.Writer.add_page(_, name, _) {
+    command is :merge(_, _)
+      or last folder.read_manifest returned found and not folder.is_withdrawn(found, name)
+  }
+
   match command {
     :build(index, site) => print_summary(edits.build(index.path(), site.path()))
     :update(index, site) => print_summary(edits.update(index.path(), site.path()))

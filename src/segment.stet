@@ -41,8 +41,8 @@ Directory is Bytes { is_saved = true }
 // `added` has the pages so far, and `pairs` the pair at each of their positions.
 pub type Writer {
   file: chunks.Writer,
-  pages: List<PageEntry> = [],
-  gone: List<Text> = [],
+  pub readonly pages: List<PageEntry> = [],
+  pub readonly gone: List<Text> = [],
   lists: Map<Text, postings.Writer> = Map(),
   position: Size = 0,
   pub readonly added: ProofOnly<List<Page>> = proof_only([]),

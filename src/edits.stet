@@ -1,9 +1,10 @@
 // The commands that change an index.
 import io
 import ./folder { Editor }
-import ./segment { Page, Writer }
+import ./index as indexes { Index }
+import ./segment { Contents, Page, Writer }
 import ./site as sites
-import ./versions
+import ./versions { newest }
 
 // What a command did. `unreadable` names the pages that were left out for their encoding.
 pub data Summary { indexed: Size = 0, removed: Size = 0, unreadable: List<Text> = [] }
@@ -120,20 +121,85 @@ pub fn restore(index_folder: Path, names: Set<Text>) {
 // Replaces all but the oldest `kept` segments with one, and returns how many it merged. The lists
 // are made again from the stored text, so the result is what a build of those pages would write.
 pub fn merge(index_folder: Path, kept: Size) -> Size {
+  claim before Editor.commit(_, count, _) { count == kept }
+  claim before Writer.finish(writer) {
+    any Editor.open_index(_) returned index {
+      can_replace(writer, index, kept) and every all: List<Contents> {
+        if index.holds(all) { has_newest_copies(writer, index, all) }
+      }
+    }
+  }
+
   editor = Editor.open(index_folder)
   index = editor.open_index()
   count = index.segments.size - kept
   if count < 2 { return 0 }
 
+  editor.commit(kept, (edit writer) => write_merged(edit writer, index, kept))
+  count
+}
+
+// Whether the same pages would be searched, with this segment in place of all but the oldest
+// `kept`.
+spec fn can_replace(writer: Writer, index: Index, kept: Size) -> Bool {
+  kept <= index.catalogs.size and every name: Text {
+    if writer.gone.has(name) {
+      newest(index.catalogs, name) is none
+    } else if writer.stores(name) {
+      newest(index.catalogs, name) is not none
+    } else {
+      newest(index.catalogs, name) == newest(index.catalogs[..kept], name)
+    }
+  }
+}
+
+// Whether each page of the segment has the title and text of that page's newest copy.
+spec fn has_newest_copies(writer: Writer, index: Index, all: [Contents]) -> Bool {
+  every n, entry in writer.pages {
+    newest(index.catalogs, entry.name) is some(location)
+      and indexes.page_in(all, location) == writer.added.get(n)
+  }
+}
+
+fn write_merged(edit writer: Writer, index: Index, kept: Size) {
+  require kept <= index.catalogs.size
+
+  claim if succeeds and (old writer).is_empty() {
+    can_replace(writer, index, kept) and every all: List<Contents> {
+      if index.holds(all) { has_newest_copies(writer, index, all) }
+    }
+  }
+
   catalog = versions.merged(index.catalogs, kept)
-  editor.commit(kept, (edit writer) => {
-    for name in catalog.keys().sorted() {
-      match catalog[name] {
-        :stored(location) => writer.add_page(name, index.read_page(location))
-        :gone => writer.mark_gone(name)
+  names = catalog.keys().sorted()
+  for n, name in names {
+    invariant if (old writer).is_empty() {
+      every other: Text {
+        writer.gone.has(other) == (names[..n].has(other) and catalog.get(other) is some(:gone))
+          and writer.stores(other)
+            == (names[..n].has(other) and catalog.get(other) is some(:stored(_)))
       }
     }
-  })
 
-  count
+    invariant every all: List<Contents> {
+      if (old writer).is_empty() and index.holds(all) { has_newest_copies(writer, index, all) }
+    }
+
+    prove newest(index.catalogs[..kept] + [catalog], name) == newest(index.catalogs, name)
+    match catalog[name] {
+      :stored(location) => writer.add_page(name, index.read_page(location))
+      :gone => writer.mark_gone(name)
+    }
+  }
+
+  prove every name: Text { names.has(name) == catalog.has(name) }
+  prove every name: Text {
+    match catalog.get(name) {
+      some(:gone) => newest(index.catalogs, name) is none
+      some(:stored(_)) => newest(index.catalogs, name) is not none
+      none => newest(index.catalogs, name) == newest(index.catalogs[..kept], name)
+    }
+  } by {
+    prove newest(index.catalogs[..kept] + [catalog], name) == newest(index.catalogs, name)
+  }
 }

@@ -28,6 +28,10 @@ pub spec fn Index.holds(self, all: [Contents]) -> Bool {
   all.size == @segments.size and every number, segment in @segments { segment.holds(all[number]) }
 }
 
+pub spec fn page_in(all: [Contents], location: Location) -> Page? {
+  (try all.get(location.segment)).pages.get(location.page)
+}
+
 // The segments are in order from oldest to newest.
 pub fn Index.of(take segments: List<Segment>, take withdrawn: Set<Text>) -> Index {
   catalogs = List.filled_by(segments.size, number => catalog_of(segments[number], number))
@@ -83,6 +87,10 @@ pub proof fn Index.newest_has_its_name(self, name: Str) {
 }
 
 pub fn Index.read_page(self, location: Location) -> Page {
+  claim every all: List<Contents> {
+    if succeeds and @holds(all) { page_in(all, location) == result }
+  }
+
   @segments[location.segment].read_page(location.page)
 }
 

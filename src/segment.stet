@@ -54,8 +54,14 @@ pub type Writer {
     if @file.leads_to(file) { are_stored(file, @pages, @added) }
   }
 
+pub spec fn Writer.is_empty(self) -> Bool { @pages.is_empty() and @gone.is_empty() }
+
+pub spec fn Writer.stores(self, name: Str) -> Bool {
+  any entry in @pages { entry.name == name }
+}
+
 pub fn Writer.create(path: Path) -> Writer {
-  claim if succeeds { result.added.is_empty() and result.gone.is_empty() }
+  claim if succeeds { result.is_empty() }
 
   Writer { file: chunks.Writer.create(path) }
 }
@@ -63,6 +69,12 @@ pub fn Writer.create(path: Path) -> Writer {
 pub fn Writer.add_page(edit self, name: Str, page: Page) {
   claim if succeeds {
     @added == old @added + [page] and @pages[@pages.size - 1].name == name
+  }
+
+  claim every other: Text {
+    if succeeds {
+      @stores(other) == (other == name or (old self).stores(other))
+    }
   }
 
   claim (old @pages).is_prefix_of(@pages) and @gone == old @gone

@@ -33,8 +33,8 @@ pub fn build(index_folder: Path, site: Path) -> Summary {
   summary
 }
 
-// Adds a segment that has the pages whose text has changed, and hides those that have left the
-// site. A page that can no longer be read is hidden too, since its old copy is out of date.
+// Adds a segment that has the pages whose title or text has changed, and hides those that have left
+// the site. A page that can no longer be read is hidden too, since its old copy is out of date.
 pub fn update(index_folder: Path, site: Path) -> Summary {
   claim before Writer.add_page(_, name, _) {
     last folder.read_manifest returned found and not folder.is_withdrawn(found, name)
@@ -52,8 +52,7 @@ pub fn update(index_folder: Path, site: Path) -> Summary {
     }
 
     present.add(file.name)
-    is_same = index.locate(file.name) is some(location) and index.read_page(location) == page
-    if not is_same { changed.push((file.name, page)) }
+    if not is_up_to_date(index, file.name, page) { changed.push((file.name, page)) }
   }
 
   removed = index.page_names().filter(name => not present.has(name))
@@ -65,6 +64,20 @@ pub fn update(index_folder: Path, site: Path) -> Summary {
   }
 
   Summary { indexed: changed.size, removed: removed.size, unreadable }
+}
+
+fn is_up_to_date(index: Index, name: Str, page: Page) -> Bool {
+  claim every all: List<Contents> {
+    if succeeds and index.holds(all) {
+      result
+        == (newest(index.catalogs, name) is some(location)
+          and indexes.page_in(all, location) is some(stored)
+          and stored.title == page.title
+          and stored.text == page.text)
+    }
+  }
+
+  index.locate(name) is some(location) and index.read_page(location) == page
 }
 
 // Hides the pages at once, and keeps later updates and builds from indexing them.

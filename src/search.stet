@@ -4,7 +4,7 @@ part proofs/search
 import printf
 import ./excerpts
 import ./groups
-import ./index { Index }
+import ./index as indexes { Index }
 import ./phrase as phrases
 import ./plain_scan
 import ./postings { is_rising }
@@ -16,9 +16,7 @@ pub data Hit { name: Text, location: Location, starts: List<Size> }
 
 // Whether a plain scan of this copy of a page finds the phrase at group `at`.
 spec fn is_match(all: [Contents], location: Location, phrase: [u8], at: Int) -> Bool {
-  all.get(location.segment) is some(contents)
-    and contents.pages.get(location.page) is some(page)
-    and plain_scan.is_match(page.text, phrase, at)
+  indexes.page_in(all, location) is some(page) and plain_scan.is_match(page.text, phrase, at)
 }
 
 // Whether the hit has each of its page's matches once, in order, and nothing else.

@@ -7,7 +7,7 @@
 //                   section. This is the root
 //
 // Positions count groups, and run on from one page to the next.
-part segment_layout
+part segment_layout, proofs/segment
 
 import bytes { Bytes }
 import ./chunks { Chunk }

@@ -76,8 +76,6 @@ pub fn end_of(text: Str, start: Size) -> Size {
   claim result == boundary_after(text, start)
 
   for at in start + 1..text.size {
-    invariant every before in start + 1..at { not is_boundary(text, before) }
-
     proof char_is_decoded(text, at)
     if text.bytes.decode_char(at) is some((c, _)) and not is_attached(c) { return at }
   }
@@ -98,7 +96,6 @@ pub fn boundaries(text: Str) -> List<Size> {
   while at < text.size {
     invariant found.size > 0 and at == found[found.size - 1]
     invariant found.size + count_from(text, at) == count(text) + 1
-    invariant every n, start in found { start == edge(text, n) }
 
     at = end_of(text, at)
     found.push(at)
@@ -115,10 +112,6 @@ pub fn pairs(text: Str) -> List<Str> {
 
   edges = boundaries(text)
   last = edges.size - 1
-  prove every n in 0..last {
-    text.bytes[edges[n]..edges[min(n + 2, last)]] == pair(text, n)
-  }
-
   List.filled_by(last, i => text[edges[i]..edges[min(i + 2, last)]])
 }
 
@@ -148,21 +141,11 @@ pub proof fn group_is_there(text: [u8], n: Int) {
   groups_left(text, n)
 }
 
-pub proof fn only_group(text: [u8]) {
-  require count(text) == 1
-
-  claim group(text, 0) == text
-
-  groups_left(text, 1)
-}
-
 // A run of whole groups has the same boundaries when it's cut out of its text.
 proof fn boundary_is_local(text: [u8], from: Int, to: Int, at: Int) {
   require 0 <= from < at <= to <= text.size, is_boundary(text, to)
 
   claim is_boundary(text[from..to], at - from) == is_boundary(text, at)
-
-  prove if at < to { char_at(text[from..to], at - from) == char_at(text, at) }
 }
 
 // A pair can be split in just one way.
@@ -175,10 +158,7 @@ pub proof fn pair_starts_with_its_group(text: [u8], n: Int) {
   spec from = edge(text, n)
   spec middle = edge(text, n + 1)
   spec to = edge(text, n + 2)
-  prove from < middle <= to
-  prove pair(text, n) == text[from..to]
   spec end = boundary_after(text[from..to], 0)
   boundary_is_local(text, from, to, middle)
   boundary_is_local(text, from, to, from + end)
-  prove end == middle - from
 }

@@ -30,24 +30,11 @@ pub fn find(segment: Segment, phrase: Str) -> List<Size> {
   var terms = List<Term>()
   for offset, pair in pairs[..pairs.size - 1] {
     invariant terms.size == offset
-    invariant every n, term in terms {
-      term.offset == n and term.list.pair == groups.pair(phrase, n)
-    }
-
     invariant every contents: Contents {
       if segment.holds(contents) { are_in(contents, terms) }
     }
 
-    list = segment.find_list(pair) else {
-      prove every contents: Contents {
-        if segment.holds(contents) { are_matches([], contents.pairs, phrase) }
-      } by {
-        missing_pair_never_matches(contents, phrase, offset)
-      }
-
-      return []
-    }
-
+    list = segment.find_list(pair) else return []
     terms.push(Term { offset, list })
   }
 
@@ -59,7 +46,6 @@ pub fn find(segment: Segment, phrase: Str) -> List<Size> {
   prove every contents: Contents {
     if segment.holds(contents) { are_matches(starts, contents.pairs, phrase) }
   } by {
-    prove are_in(contents, terms)
     terms_match_as_the_phrase(contents.pairs, terms, phrase, starts)
   }
 
@@ -92,7 +78,7 @@ fn intersect(segment: Segment, terms: [Term]) -> List<Size> {
   rarest = terms[0]
   var starts = shift_back(read_whole(segment, rarest.list), rarest.offset)
   for n in 1..terms.size {
-    invariant is_rising(starts)
+    // What's left are the positions at which all the terms so far match.
     invariant every contents: Contents {
       if segment.holds(contents) and are_in(contents, terms) {
         every at: Size { starts.has(at) == all_match(contents.pairs, terms[..n], at) }
@@ -140,7 +126,6 @@ fn narrow(segment: Segment, starts: [Size], term: Term) -> List<Size> {
       }
     }
   } by {
-    chosen_blocks_are_of_list(contents, term.list.pair, skips, blocks, needed)
     prove every start in starts {
       is_listed(positions, start + term.offset)
         == has_pair(contents.pairs, start + term.offset, term.list.pair)
@@ -191,18 +176,7 @@ fn find_group(segment: Segment, group: Str) -> List<Size> {
     starts.append(positions)
   }
 
-  spec gathered = starts
   starts.sort_by_int(start => start)
-  prove every contents: Contents {
-    if segment.holds(contents) {
-      is_rising(starts) and every at: Size {
-        starts.has(at) == starts_with_group(contents.pairs, at, group)
-      }
-    }
-  } by {
-    group_is_found(contents, group, gathered, starts)
-  }
-
   starts
 }
 

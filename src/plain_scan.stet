@@ -32,16 +32,9 @@ pub proof fn pairs_match_as_a_scan(pairs: [Text], start: Int, text: [u8], phrase
   claim is_pair_match(pairs, phrase, start + at) == is_match(text, phrase, at)
 
   if count(phrase) == 1 {
-    groups.only_group(phrase)
     groups.pair_starts_with_its_group(text, at)
   } else if is_pair_match(pairs, phrase, start + at) {
     groups_follow(pairs, start, text, phrase, at, count(phrase) - 1)
-  } else if is_match(text, phrase, at) {
-    prove every n in 0..count(phrase) - 1 { has_pair(pairs, start + at + n, pair(phrase, n)) } by {
-      prove group(text, at + n) == group(phrase, n)
-      prove group(text, at + n + 1) == group(phrase, n + 1)
-      prove pairs[start + (at + n)] == pair(text, at + n)
-    }
   }
 }
 
@@ -55,11 +48,13 @@ proof fn groups_follow(pairs: [Text], start: Int, text: [u8], phrase: [u8], at: 
 
   if last > 1 { groups_follow(pairs, start, text, phrase, at, last - 1) }
   prove has_pair(pairs, start + at + (last - 1), pair(phrase, last - 1))
-  prove pair(text, at + last - 1) == pair(phrase, last - 1)
+
+  // Equal pairs have equal first groups, and so equal second ones.
   groups.pair_starts_with_its_group(text, at + last - 1)
   groups.pair_starts_with_its_group(phrase, last - 1)
-  prove group(text, at + last - 1) == group(phrase, last - 1)
   prove group(text, at + last) == group(phrase, last)
+
+  // The phrase's group isn't empty, so the page hasn't ended yet.
   groups.group_is_there(phrase, last)
   groups.group_is_there(text, at + last)
 }

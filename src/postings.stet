@@ -111,12 +111,10 @@ pub fn Writer.add(edit self, position: Size) {
   claim @added == old @added + [position]
 
   if @pending.size == block_size {
-    prove @pending == part(@added, @full.size)
     @full.push(Block { first: @pending[0], bytes: encode_block(@pending) })
     @pending.clear()
   }
 
-  prove every number in 0..@full.size { part(@added + [position], number) == part(@added, number) }
   @pending.push(position)
   @count += 1
   @added = proof_only(@added + [position])
@@ -128,6 +126,5 @@ pub fn Writer.blocks(self) -> List<Block> {
   claim every number, block in result { is_block(block.first, block.bytes, @added, number) }
 
   first = @pending.first() else return []
-  prove @pending == part(@added, @full.size)
   @full + [Block { first, bytes: encode_block(@pending) }]
 }

@@ -110,8 +110,7 @@ fn split_by_page(index: Index, number: Size, starts: [Size]) -> List<Hit> {
   segment = index.segments[number]
   var hits = List<Hit>(), from: Size = 0
   while from < starts.size {
-    invariant from <= starts.size
-    invariant every hit in hits { is_newest(index, hit) and hit.location.segment == number }
+    // The pages before `from` are done, and a new one starts there.
     invariant if is_rising(starts) and are_in_order(segment.pages) {
       are_split(hits, index, number, starts, from) and is_between_pages(segment.pages, starts, from)
     }
@@ -122,10 +121,6 @@ fn split_by_page(index: Index, number: Size, starts: [Size]) -> List<Hit> {
     spec before = hits
     if index.locate(entry.name) == location {
       in_page = starts[from..to].map(start => Size(start - entry.start))
-      proof if is_rising(starts) and are_in_order(segment.pages) {
-        run_is_shifted(segment.pages, location.page, starts, from, to, in_page)
-      }
-
       hits.push(Hit { name: entry.name, location, starts: in_page })
     }
 

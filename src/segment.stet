@@ -84,9 +84,7 @@ pub fn Writer.add_page(edit self, name: Str, page: Page) {
   @added = proof_only(@added + [page])
   for n, pair in groups.pairs(page.text) {
     invariant @position == @pairs.size and @pairs.size == entry.start + n
-    invariant (old @pairs).is_prefix_of(@pairs)
     invariant every k in 0..n { @pairs[entry.start + k] == groups.pair(page.text, k) }
-    invariant are_lists_of(@lists, @pairs)
 
     spec before = @lists
     @lists.get_or_insert_by(pair, () => postings.Writer.new()).add(@position)
@@ -94,8 +92,6 @@ pub fn Writer.add_page(edit self, name: Str, page: Page) {
     proof lists_grow(before, @lists, @pairs, pair)
     @pairs = proof_only(@pairs + [pair])
   }
-
-  proof layout_grows(old @pages, old @added, old @pairs, entry, page, @pairs)
 }
 
 // Hides the copies of this page that are in older segments.
@@ -199,16 +195,7 @@ fn put_dictionary(edit file: chunks.Writer, entries: [ListEntry]) -> List<Sectio
 
   var sections = List<SectionEntry>()
   for n in 0..entries.size.ceil_div(section_size) {
-    invariant sections.size == n
-    invariant every whole: List<u8> {
-      if file.leads_to(whole) {
-        (old file).leads_to(whole)
-          and every k, entry in sections { is_section(whole, entry, entries, k) }
-      }
-    }
-
     section = Section { lists: entries[n * section_size..].first_items(section_size) }
-    prove section.lists == section_of(entries, n)
     sections.push(SectionEntry {
       first_pair: section.lists[0].pair,
       section: file.put(bytes.encode(section)),
@@ -273,14 +260,6 @@ pub fn Segment.find_list(self, pair: Str) -> ListEntry? {
   }
 
   number = @sections.partition_point(entry => entry.first_pair <= pair) - 1
-  prove every contents: Contents {
-    if @holds(contents) and has_list(contents.dictionary, pair) {
-      number >= 0 and has_list(section_of(contents.dictionary, number), pair)
-    }
-  } by {
-    section_has_pair(contents, @sections, number, pair)
-  }
-
   if number < 0 { return none }
   @read_section(number).first_where(list => list.pair == pair)
 }
@@ -309,8 +288,6 @@ pub fn Segment.lists_starting(self, group: Str) -> List<ListEntry> {
     if @holds(contents) {
       starting(before_section(contents.dictionary, first), group).is_empty()
     }
-  } by {
-    none_start_before(contents, @sections, first, group)
   }
 
   var found = List<ListEntry>()
@@ -332,17 +309,7 @@ pub fn Segment.lists_starting(self, group: Str) -> List<ListEntry> {
       break
     }
 
-    lists = @read_section(number)
-    prove every contents: Contents {
-      if @holds(contents) {
-        starting(before_section(contents.dictionary, number + 1), group)
-          == found + starting(lists, group)
-      }
-    } by {
-      one_more_section(contents.dictionary, number, group)
-    }
-
-    found.append(keep_starting(lists, group))
+    found.append(keep_starting(@read_section(number), group))
   }
 
   found
@@ -375,7 +342,6 @@ pub fn Segment.read_blocks(self, skips: [Skip]) -> List<Size> {
 
   var positions = List<Size>()
   for i, skip in skips {
-    invariant postings.is_rising(positions)
     invariant every contents: Contents, pair: Text {
       if @holds(contents) and are_of_list(contents, skips, pair) {
         are_blocks_read(contents, skips[..i], pair, positions)
@@ -385,13 +351,6 @@ pub fn Segment.read_blocks(self, skips: [Skip]) -> List<Size> {
     block = @read_block(skip)
     if block.first() != skip.first { fail @damaged() }
     if positions.last() is some(last) and last >= skip.first { fail @damaged() }
-    prove every contents: Contents, pair: Text {
-      if @holds(contents) and are_of_list(contents, skips, pair) {
-        are_blocks_read(contents, skips[..i + 1], pair, positions + block)
-      }
-    } by {
-      one_more_block(contents, skips, i, pair, positions, block)
-    }
 
     positions.extend(block)
   }

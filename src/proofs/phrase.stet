@@ -19,15 +19,6 @@ spec fn are_terms_of(terms: [Term], phrase: [u8]) -> Bool {
     }
 }
 
-proof fn missing_pair_never_matches(contents: Contents, phrase: [u8], n: Int) {
-  require segments.has_lists(contents), 0 <= n < groups.count(phrase) - 1
-  require not segments.has_list(contents.dictionary, groups.pair(phrase, n))
-
-  claim are_matches([], contents.pairs, phrase)
-
-  prove every at: Size { not has_pair(contents.pairs, at + n, groups.pair(phrase, n)) }
-}
-
 proof fn sorted_terms_are_the_phrase(in_order: [Term], terms: [Term], phrase: [u8]) {
   require in_order.size == groups.count(phrase) - 1, is_permutation(terms, in_order)
   require every n, term in in_order {
@@ -35,12 +26,6 @@ proof fn sorted_terms_are_the_phrase(in_order: [Term], terms: [Term], phrase: [u
   }
 
   claim are_terms_of(terms, phrase)
-
-  prove every n in 0..in_order.size {
-    any term in terms { term.offset == n }
-  } by {
-    prove terms.has(in_order[n])
-  }
 }
 
 proof fn terms_match_as_the_phrase(pairs: [Text], terms: [Term], phrase: [u8], starts: [Size]) {
@@ -48,11 +33,6 @@ proof fn terms_match_as_the_phrase(pairs: [Text], terms: [Term], phrase: [u8], s
   require every at: Size { starts.has(at) == all_match(pairs, terms, at) }
 
   claim are_matches(starts, pairs, phrase)
-
-  prove any term in terms { term.offset == 0 }
-  prove every at: Size {
-    all_match(pairs, terms, at) == is_pair_match(pairs, phrase, at)
-  }
 }
 
 // The number of the block in which a list has this position.
@@ -68,34 +48,10 @@ proof fn block_has_position(contents: Contents, pair: [u8], skips: [Skip], at: I
   spec n = block_of(positions, at)
   claim would_hold(skips, n, at) and is_listed(postings.part(positions, n), at)
   claim segments.is_skip(contents.file, skips[n], positions, n)
-
-  prove is_listed(positions, at)
-  index = positions.find_where(position => position == at) else 0
-  prove 0 <= n < skips.size and positions[index] == at
-  prove segments.is_skip(contents.file, skips[n], positions, n)
-  prove n + 1 == skips.size or segments.is_skip(contents.file, skips[n + 1], positions, n + 1)
-  prove postings.part(positions, n)[index - n * postings.block_size] == at
 }
 
 spec fn are_chosen(skips: [Skip], blocks: [Size], chosen: [Skip]) -> Bool {
   chosen.size == blocks.size and every i, block in blocks { skips.get(block) == chosen[i] }
-}
-
-proof fn chosen_blocks_are_of_list(
-  contents: Contents,
-  pair: [u8],
-  skips: [Skip],
-  blocks: [Size],
-  chosen: [Skip],
-) {
-  require segments.are_skips(contents.file, skips, segments.positions_of(contents.pairs, pair))
-  require are_chosen(skips, blocks, chosen)
-
-  claim segments.are_of_list(contents, chosen, pair)
-
-  prove every i, skip in chosen {
-    segments.is_skip(contents.file, skip, segments.positions_of(contents.pairs, pair), blocks[i])
-  }
 }
 
 proof fn needed_blocks_are_enough(
@@ -116,12 +72,7 @@ proof fn needed_blocks_are_enough(
 
   claim is_listed(found, at) == has_pair(contents.pairs, at, pair)
 
-  if has_pair(contents.pairs, at, pair) {
-    block_has_position(contents, pair, skips, at)
-    n = block_of(segments.positions_of(contents.pairs, pair), at)
-    prove blocks.has(n)
-    prove chosen.has(skips[n])
-  }
+  if has_pair(contents.pairs, at, pair) { block_has_position(contents, pair, skips, at) }
 }
 
 spec fn starts_with_group(pairs: [Text], at: Int, group: [u8]) -> Bool {
@@ -149,30 +100,4 @@ proof fn one_more_list(
     }
 
   claim are_gathered(starts + positions, pairs, lists[..n + 1])
-
-  prove not segments.has_list(lists[..n], lists[n].pair)
-  prove every at: Size { positions.has(at) == has_pair(pairs, at, lists[n].pair) } by {
-    prove positions.has(at) == is_listed(positions, at)
-  }
-
-  prove every at in positions { not starts.has(at) }
-  prove (starts + positions).all_distinct(at => at)
-}
-
-proof fn group_is_found(contents: Contents, group: [u8], gathered: [Size], starts: [Size]) {
-  require segments.has_lists(contents)
-  require are_gathered(gathered, contents.pairs, segments.starting(contents.dictionary, group))
-  require is_permutation(starts, gathered), starts.sorted((a, b) => a < b)
-
-  claim is_rising(starts)
-  claim every at: Size {
-    starts.has(at) == starts_with_group(contents.pairs, at, group)
-  }
-
-  prove starts.all_distinct(at => at)
-  prove every at: Size { starts.has(at) == gathered.has(at) }
-  prove every pair in contents.pairs {
-    segments.has_list(segments.starting(contents.dictionary, group), pair)
-      == (groups.first_group(pair) == group)
-  }
 }

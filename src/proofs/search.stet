@@ -70,25 +70,6 @@ spec fn are_split(hits: [Hit], index: Index, number: Size, starts: [Size], count
     }
 }
 
-proof fn run_is_shifted(
-  pages: [PageEntry],
-  page: Int,
-  starts: [Size],
-  from: Int,
-  to: Int,
-  in_page: [Size],
-) {
-  require 0 <= page < pages.size, 0 <= from < to <= starts.size, is_rising(starts)
-  require is_run(pages, page, starts, from, to), in_page.size == to - from
-  require every i, at in in_page { at == starts[from + i] - pages[page].start }
-
-  claim are_starts_in(in_page, pages, page, starts)
-
-  prove every i, start in starts {
-    if is_in_page(pages, page, start) { in_page[i - from] == start - pages[page].start }
-  }
-}
-
 proof fn one_more_page(
   before: [Hit],
   hits: [Hit],
@@ -122,9 +103,6 @@ proof fn one_more_page(
   prove is_in_page(pages, location.page, starts[from])
     and is_in_page(pages, location.page, starts[to - 1])
   prove to == starts.size or not is_in_page(pages, location.page, starts[to])
-  prove is_between_pages(pages, starts, to)
-  prove every hit in before { hit.location.page != location.page }
-  prove hits.all_distinct(hit => hit.name)
   prove every other: Text {
     if versions.newest(index.catalogs, other) is some(found) and found.segment == location.segment {
       every i in from..to {
@@ -133,7 +111,6 @@ proof fn one_more_page(
     }
   } by {
     index.newest_has_its_name(other)
-    prove every i in from..to { is_in_page(pages, location.page, starts[i]) }
   }
 }
 
@@ -141,8 +118,6 @@ proof fn pages_are_in_order(pages: [PageEntry], contents: Contents) {
   require segments.is_laid_out(pages, contents.pages, contents.pairs)
 
   claim are_in_order(pages)
-
-  prove every i in 1..pages.size { pages[i - 1].start <= pages[i].start }
 }
 
 proof fn starts_are_a_scan(
@@ -164,10 +139,8 @@ proof fn starts_are_a_scan(
     == (is_in_page(pages, page, position) and phrases.is_listed(starts, position))
 
   text = contents.pages[page].text
-  prove segments.start_of(pages, contents.pairs, page + 1) == pages[page].start + groups.count(text)
   if at < groups.count(text) {
     plain_scan.pairs_match_as_a_scan(contents.pairs, pages[page].start, text, phrase, at)
-    prove starts.has(Size(position)) == plain_scan.is_pair_match(contents.pairs, phrase, position)
   }
 }
 
@@ -195,7 +168,6 @@ proof fn one_more_segment(
 
   claim are_hits_before(hits + more, index, all, phrase, number + 1)
 
-  prove (hits + more).all_distinct(hit => hit.name)
   prove every hit in more { has_its_matches(hit, all, phrase) } by {
     prove every at: Size {
       hit.starts.has(at) == is_match(all, hit.location, phrase, at)
@@ -228,10 +200,4 @@ proof fn order_is_ignored(
   require is_permutation(sorted, hits), are_hits_before(hits, index, all, phrase, count)
 
   claim are_hits_before(sorted, index, all, phrase, count)
-
-  prove sorted.all_distinct(hit => hit.name)
-  prove every hit in hits { sorted.has(hit) }
-  prove every name: Text {
-    if has_hit(hits, name) { has_hit(sorted, name) }
-  }
 }

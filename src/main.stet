@@ -59,6 +59,18 @@ fn run(command: Command) -> u8 {
       or last folder.read_manifest returned found and not folder.is_withdrawn(found, name)
   }
 
+  // No command goes round those two, by changing files in a way of its own.
+  claim never uses files except [
+    files.read,
+    io.lock,
+    io.sync,
+    io.make_folders,
+    folder.save_manifest,
+    folder.write_segment,
+    chunks.Writer.put,
+    folder.remove_unlisted,
+  ]
+
   match command {
     :build(index, site) => print_summary(edits.build(index.path(), site.path()))
     :update(index, site) => print_summary(edits.update(index.path(), site.path()))

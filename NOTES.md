@@ -32,11 +32,12 @@
   order mark or, in HTML, a declared charset. Encodings are never guessed.
 - A page whose encoding can't be read is left out, and its old copy is no longer searched. A file
   or folder that can't be read at all fails the command, which then changes nothing.
-- An update compares text, not dates, and writes no file if nothing has changed.
+- An update compares titles and text, not dates, and writes no file if nothing has changed.
 - A deleted page comes back when its file does. A withdrawal goes by name, so it doesn't follow a
   file that's renamed.
 - `withdraw` refuses a name that's neither indexed nor withdrawn, and `restore` one that isn't
   withdrawn. Either then changes nothing.
 - Commands that change an index wait their turn. A search never waits.
+- Damage is reported by the first command that reads it. A search may have printed some pages by then.
 - If the index's `manifest` is lost or damaged, even a build refuses, since that file lists the
   withdrawn pages. The webmaster builds in a new folder, and withdraws them again.

@@ -53,26 +53,54 @@ On a generated site of 50,000 pages (760 MB), a build took 21 s and 480 MB of me
 phrase, 0.2 s for a word that's on every page, and 2 s for the single letter า.
 
 ## What's proved
+These are about what a command gives or saves. A command that always failed would meet them too, so
+that commands succeed is only tested.
+
+**A search finds exactly what a plain scan does.** [src/plain_scan.stet](src/plain_scan.stet) says
+what a scan finds, and [src/segment_layout.stet](src/segment_layout.stet) what a sound file holds.
 - A group ends just before the next character that isn't an attached mark. Which characters are
   marks is only tested.
-- A block of positions reads back as it was written.
-- From a list's skip table, a search picks all the blocks that could continue a match, and no
-  others. Given their positions, it keeps exactly the matches that do continue.
-- A search only returns a page's copy if no newer index file replaces it or marks it as gone.
-  Reading from the files which pages they mention is only tested.
-- The plan for a merge gives every page the copy that it had before, and revives none that's gone.
-  That the merged file follows the plan is only tested.
-- The list of files that a build or an update indexes has no page that's on the withdrawn list.
-  Keeping that list is only tested.
-- A change takes its steps in a safe order: write the new file, switch to it, remove the old ones.
-  What each step does is only tested.
-- A search writes no file.
+- The bytes that are written for an index file are sound: they have each page that was added, and
+  every position of each pair of groups.
+- If the index's files are sound, a search finds every page whose newest copy has the phrase, once
+  and with just the matches that a plain scan of its text finds. It finds no other page, and no copy
+  that a newer file replaces or hides. The pages are in order of their matches, and then by name.
+- The proof stops at the disk: that the manifest leads back to the files that were written, with
+  the same bytes, is only tested. So are taking the text from a page, tidying the phrase, and
+  printing the pages that were found.
+
+**A search reads only what it needs, and writes no file.**
+- It reads only the lists of the phrase's own pairs, and the text of no more pages than `--limit`.
+- From a list's skip table, it picks all the blocks that could continue a match, and no others. That
+  it reads no other block, and only a small part of the dictionary, is only tested.
+
+**A merge changes no page, and revives none.** If the old files are sound, the merged one has the
+title and text of each page's newest copy. With it in their place, the index has the same pages as
+before, and one that was gone stays gone.
+
+**An update passes over a page only if its title and text are the same** as the index's newest copy,
+if the files are sound. That's proved of the comparison. That an update or a build looks at every
+page, writes each one that it should and hides those that were deleted is only tested.
+
+**A withdrawn page stays gone.**
+- A withdrawal saves each name on the withdrawn list, and its file hides each page that wasn't on
+  the list already. That it keeps the older files is only tested.
+- No command but `restore` saves a list that lacks a name from the one that it read. `restore` takes
+  off just the names that it's given, and changes no page.
+- No build or update indexes a page that's on the list that it read.
+- That the list reads back as it was saved, and that commands take turns with it, is only tested.
+
+**A change takes its steps in a safe order:** write the new file, switch to it, remove the old ones.
+That this survives a crash is only tested.
 
 ## What's tested, or checked as it runs
-- That a whole search finds exactly what a plain scan does is tested: on generated pages, after
-  generated series of commands, and with the built program on a site of 2,000 pages.
-- That a search reads no other lists is tested, by spoiling them. So are the text that's taken
-  from HTML, and the excerpts.
+- Whole searches are compared with a separate plain scan: on generated pages, after generated series
+  of commands, and with the built program on a site of 2,000 pages. Those series check titles too.
+- What a search reads is tested by watching its reads, and by spoiling the lists, blocks and pages
+  that it shouldn't need.
+- Excerpts are tested on generated pages: each is a run of the page's whole groups, with the phrase
+  in each bracket. The text that's taken from HTML is tested on examples.
 - Each command that changes the index is tested with a kill, a power cut and a disk error at its
   file operations, and beside a search or another change.
-- Every piece of the index is checked against its checksum as it's read.
+- Every piece of the index is checked against its checksum as it's read. With each byte of a small
+  index damaged in turn, a search is tested to be refused or to give the right answer.

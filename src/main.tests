@@ -220,6 +220,17 @@ test "one mistyped name refuses a whole withdrawal or restoration" with scenario
   })
 }
 
+test "a page whose file is named in TIS-620 can be withdrawn as a search prints it" with scenarios {
+  with_index(() => {
+    write_file("site/{system.decode_file_name([0xb9, 0xe9, 0xd3])}.txt", "ลับหนึ่ง")
+    write_file("site/{system.decode_file_name([0xbb, 0xe8, 0xd2])}.txt", "ลับสอง")
+    expect run_command("update ix site").stdout == "indexed 2 pages\n"
+    expect run_command("withdraw ix '{found("ลับหนึ่ง")[0]}'")
+      == CommandResult { stdout: "withdrew 1 page\n" }
+    expect found("ลับหนึ่ง").is_empty() and found("ลับสอง").size == 1
+  })
+}
+
 // Leaves ix with a main file and two extra ones, which replace one page and withdraw another.
 fn add_extras() {
   write_file("site/forest.htm", "ป่าต้นน้ำ")

@@ -26,6 +26,8 @@
 - The combining marks of other scripts are attached too. A mark after a space joins the space.
 - Overlapping matches all count, so `นานา` is in `นานานา` twice. No match crosses from page to page.
 - Pages with as many matches as each other are printed in the order of their names.
+- In a page's name, a backslash, a control character and a byte that isn't UTF-8 are printed as
+  `\xHH`. `withdraw` and `restore` read `\xHH` as that byte, and anything else as itself.
 - An excerpt has up to 24 groups on each side of its first match.
 - Links inside the site, and files and folders whose names start with a dot, aren't indexed.
 - A file that's valid UTF-8 is read as that, whatever its `<meta>` says. Any other needs a byte

@@ -7,6 +7,7 @@ import ./chunks
 import ./edits
 import ./extract
 import ./folder
+import ./page_names { from_typed, printed }
 import ./search
 import ./segment { Segment }
 
@@ -74,8 +75,8 @@ fn run(command: Command) -> u8 {
   match command {
     :build(index, site) => print_summary(edits.build(index.path(), site.path()))
     :update(index, site) => print_summary(edits.update(index.path(), site.path()))
-    :withdraw(index, pages) => run_withdraw(index.path(), Set.of(pages))
-    :restore(index, pages) => run_restore(index.path(), Set.of(pages))
+    :withdraw(index, pages) => run_withdraw(index.path(), Set.of(pages.map(from_typed)))
+    :restore(index, pages) => run_restore(index.path(), Set.of(pages.map(from_typed)))
     :merge(index, options) => run_merge(index.path(), options)
     :status(index) => run_status(index.path())
     :search(index, phrase, options) => run_search(index.path(), phrase, options)
@@ -86,7 +87,7 @@ fn count_pages(count: Int) -> Text { count.with_noun("page", "pages") }
 
 fn print_summary(summary: edits.Summary) -> u8 {
   for name in summary.unreadable {
-    print_error("left out {name}: it isn't UTF-8, or valid in a charset that it names")
+    print_error("left out {printed(name)}: it isn't UTF-8, or valid in a charset that it names")
   }
 
   removed = if summary.removed > 0 { ", and removed {summary.removed}" } else { "" }
@@ -116,9 +117,7 @@ fn run_status(index_folder: Path) -> u8 {
   index = folder.open_index(index_folder)
   files = index.segments.size.with_noun("file", "files")
   Console.print("{count_pages(index.page_names().size)} in {files}")
-  for name in index.withdrawn.keys().sorted() {
-    Console.print("withdrawn: {printf.replace_control_chars(name)}")
-  }
+  for name in index.withdrawn.keys().sorted() { Console.print("withdrawn: {printed(name)}") }
 
   0
 }
@@ -159,8 +158,10 @@ fn main() -> u8 {
       folder.DamagedManifest(damaged) => "{damaged.file} is lost, damaged or another program's; "
         + "build in a new folder, and repeat any withdrawals"
       folder.NoIndex(missing) => "there's no index in {missing.folder}; make one with build"
-      edits.WrongName(:not_indexed(name)) => "the index has no page {name}; nothing was withdrawn"
-      edits.WrongName(:not_withdrawn(name)) => "{name} isn't withdrawn; nothing was restored"
+      edits.WrongName(:not_indexed(name)) =>
+        "the index has no page {printed(name)}; nothing was withdrawn"
+      edits.WrongName(:not_withdrawn(name)) =>
+        "{printed(name)} isn't withdrawn; nothing was restored"
       BadPhrase(problem) => problem.message
     })
 

@@ -89,7 +89,7 @@ test "a page can't send control characters to the terminal" with scenarios {
   with_index(() => {
     write_file("site/a\n.html", "<title>\u{1b}c</title>&#27;cลับ")
     expect run_command("build ix site").exit_code == 0
-    expect run_command("search ix ลับ").stdout == "a\u{fffd}.html (1 match) c\n  c c[ลับ]\n"
+    expect run_command("search ix ลับ").stdout == "a\\x0a.html (1 match) c\n  c c[ลับ]\n"
   })
 }
 

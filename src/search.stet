@@ -1,10 +1,10 @@
 // Finds the pages that have a phrase.
 part proofs/search
 
-import printf
 import ./excerpts
 import ./groups
 import ./index as indexes { Index }
+import ./page_names
 import ./phrase as phrases
 import ./plain_scan
 import ./postings { is_rising }
@@ -156,7 +156,7 @@ pub fn Hit.describe(self, index: Index, phrase: Str, max_excerpts: Size) -> Text
   length = groups.pairs(phrase).size
   shown = excerpts.around(page.text, @starts, length, max_excerpts) else fail segment.damaged()
 
-  var lines = "{printf.replace_control_chars(@name)} ({@starts.size.with_noun("match", "matches")})"
+  var lines = "{page_names.printed(@name)} ({@starts.size.with_noun("match", "matches")})"
   if not page.title.is_empty() { lines.add(" {page.title}") }
   for excerpt in shown { lines.add("\n  {excerpt}") }
   lines

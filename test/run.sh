@@ -38,6 +38,9 @@ echo 'ชื่อเก่า' > "site/$old_name"
 expect 0 'indexed 1 page' update ix site
 expect 0 'withdrew 1 page' withdraw ix "$old_name"
 expect 1 '' search ix ชื่อเก่า
+expect 0 '2 pages in 3 files
+withdrawn: \xb9\xe9\xd3.txt' status ix
+expect 0 'restored 1 page, for the next update to index' restore ix '\xb9\xe9\xd3.txt'
 rm "site/$old_name"
 
 # The site may be named by a link, and the index may be inside it.

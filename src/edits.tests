@@ -1,4 +1,5 @@
 import file_details
+import sim { always }
 import system { FakeDisk }
 import ./folder
 import ./model { Letter, spell }
@@ -116,6 +117,22 @@ test "after any commands, a search finds what a scan of the newest pages does" (
     state.apply(step)
     state.check(phrases)
   }
+}
+
+type Updates = Size where it <= 20
+
+test "a merge needs only a few files open, however many it merges" (updates: Updates, kept: Kept) {
+  io.make_folders("site")
+  _ = build("ix", "site")
+  for number in 0..updates {
+    io.save("site/{number}.txt", "ฝน")
+    _ = update("ix", "site")
+  }
+
+  always(() => Disk.open_count() <= 8, () => _ = merge("ix", kept))
+  index = folder.open_index("ix")
+  expect index.segments.size == min(updates, kept) + 1
+  expect search.find_pages(index, "ฝน").size == updates
 }
 
 test "a file or folder that can't be read fails the command, and no page is lost" {

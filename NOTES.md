@@ -40,6 +40,8 @@
 - `withdraw` refuses a name that's neither indexed nor withdrawn, and `restore` one that isn't
   withdrawn. Either then changes nothing.
 - Commands that change an index wait their turn. A search never waits.
+- If an index has more files than the system lets a program open, a search, `status`, an update and
+  a withdrawal fail, and say to merge it. A merge and a build work with any number of files.
 - Damage is reported by the first command that reads it. A search may have printed some pages by then.
 - If the index's `manifest` is lost or damaged, even a build refuses, since that file lists the
   withdrawn pages. The webmaster builds in a new folder, and withdraws them again.

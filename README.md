@@ -44,8 +44,8 @@ an update finished but left out a page whose encoding it couldn't read.
 
 Pages are `.html`, `.htm` and `.txt` files in UTF-8. An HTML page may be in TIS-620 or Windows-874
 if a `<meta>` tag says so. Keep INDEX out of the public site: it has each page's text, and a
-withdrawn page's stays there until a full merge or a build. Merge now and then, since a command
-opens every extra file. [NOTES.md](NOTES.md) has the finer rules, and
+withdrawn page's stays there until a full merge or a build. Merge now and then, since the
+other commands keep every extra file open. [NOTES.md](NOTES.md) has the finer rules, and
 [src/segment.stet](src/segment.stet) describes the file format.
 
 On a generated site of 50,000 pages (760 MB), a build took 21 s and 480 MB of memory, and wrote

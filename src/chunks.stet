@@ -72,18 +72,23 @@ pub fn Writer.finish(take self) {
   @file.sync()
 }
 
-pub type Reader { file: io.File, size: Size }
+// A file that's held open can still be read after another command has removed it, but the system
+// limits how many can be. One that's reopened for each read counts only during that read.
+pub type Access = held | reopened
 
-pub fn Reader.open(path: Path) -> Reader {
+pub type Reader { path: Path, held: io.File?, size: Size }
+  claim if @held is some(file) { file.name == @path.display() }
+
+pub fn Reader.open(path: Path, access: Access) -> Reader {
   file = io.open(path)
   size = file.size()
-  Reader { file, size }
+  Reader { path, held: if access is :held { file } else { none }, size }
 }
 
 // Whether every read of this file so far has agreed with these bytes.
-pub spec fn Reader.holds(self, file: [u8]) -> Bool { io.holds(@file.name, file) }
+pub spec fn Reader.holds(self, file: [u8]) -> Bool { io.holds(@path.display(), file) }
 
-pub fn Reader.damaged(self) -> Damaged { Damaged { file: @file.name } }
+pub fn Reader.damaged(self) -> Damaged { Damaged { file: @path.display() } }
 
 pub fn Reader.read(self, chunk: Chunk) -> List<u8> {
   claim if succeeds {
@@ -95,7 +100,12 @@ pub fn Reader.read(self, chunk: Chunk) -> List<u8> {
   }
 
   if chunk.offset + chunk.size > @size { fail @damaged() }
-  contents = @file.read_exact(chunk.offset, chunk.size) else fail @damaged()
+  found = match @held {
+    some(file) => file.read_exact(chunk.offset, chunk.size)
+    none => io.open(@path).read_exact(chunk.offset, chunk.size)
+  }
+
+  contents = found else fail @damaged()
   if crc.crc32c(0, contents) != chunk.checksum { fail @damaged() }
   contents
 }

@@ -41,7 +41,7 @@ pub fn update(index_folder: Path, site: Path) -> Summary {
   }
 
   editor = Editor.open(index_folder)
-  index = editor.open_index()
+  index = editor.open_index(:held)
   var changed = List<(Text, Page)>(), present = Set<Text>(), unreadable = List<Text>()
   for file in sites.list_pages(site, editor.withdrawn) {
     invariant every (name, _) in changed { not editor.withdrawn.has(name) }
@@ -97,7 +97,7 @@ pub fn withdraw(index_folder: Path, names: Set<Text>) {
   }
 
   var editor = Editor.open(index_folder)
-  index = editor.open_index()
+  index = editor.open_index(:held)
   fresh = names.difference(editor.withdrawn)
   for name in fresh {
     if index.locate(name) is none { fail WrongName.not_indexed(name) }
@@ -136,7 +136,7 @@ pub fn restore(index_folder: Path, names: Set<Text>) {
 pub fn merge(index_folder: Path, kept: Size) -> Size {
   claim before Editor.commit(_, count, _) { count == kept }
   claim before Writer.finish(writer) {
-    any Editor.open_index(_) returned index {
+    any Editor.open_index(_, _) returned index {
       can_replace(writer, index, kept) and every all: List<Contents> {
         if index.holds(all) { has_newest_copies(writer, index, all) }
       }
@@ -144,7 +144,7 @@ pub fn merge(index_folder: Path, kept: Size) -> Size {
   }
 
   editor = Editor.open(index_folder)
-  index = editor.open_index()
+  index = editor.open_index(:reopened)
   count = index.segments.size - kept
   if count < 2 { return 0 }
 

@@ -3,7 +3,7 @@
 import bytes { Bytes }
 import crc
 import io
-import ./chunks { Chunk }
+import ./chunks { Access, Chunk }
 import ./index { Index }
 import ./segment { Segment }
 
@@ -63,8 +63,11 @@ fn save_manifest(folder: Path, manifest: Manifest) {
   io.save(manifest_path(folder), concat([signature, crc.crc32c(0, body).le_bytes(), body]))
 }
 
-fn open_listed(folder: Path, manifest: Manifest) -> Index {
-  segments = manifest.files.map(file => Segment.open(segment_path(folder, file.number), file.root))
+fn open_listed(folder: Path, manifest: Manifest, access: Access) -> Index {
+  segments = manifest.files.map(file => {
+    Segment.open(segment_path(folder, file.number), file.root, access)
+  })
+
   Index.of(segments, manifest.withdrawn)
 }
 
@@ -72,7 +75,7 @@ fn open_listed(folder: Path, manifest: Manifest) -> Index {
 pub fn open_index(folder: Path) -> Index {
   loop {
     manifest = read_manifest(folder) else fail NoIndex { folder: "{folder}" }
-    return open_listed(folder, manifest) catch e {
+    return open_listed(folder, manifest, :held) catch e {
       // Another command may have just replaced the files, and removed the ones that we wanted.
       if read_manifest(folder) != manifest { continue }
       fail e
@@ -129,7 +132,9 @@ fn Editor.recover(folder: Path, take lock: io.Lock, take manifest: Manifest) -> 
   Editor { folder, lock, withdrawn: manifest.withdrawn, manifest }
 }
 
-pub fn Editor.open_index(self) -> Index { open_listed(@folder, @manifest) }
+// The lock keeps the files in place, so they needn't be held. But a command that adds one holds
+// them, as a search does, so that it fails before the index has more than a search could open.
+pub fn Editor.open_index(self, access: Access) -> Index { open_listed(@folder, @manifest, access) }
 
 // Keeps the oldest `kept` segments, and replaces any others with a new one that `fill` writes.
 pub fn Editor.commit<E>(take self, kept: Size, fill: fn(edit segment.Writer) fails E | io.Error) {

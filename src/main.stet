@@ -153,6 +153,7 @@ fn main() -> u8 {
   command = cli.read<Command>("thaisearch") catch e { return cli.report(e) }
   run(command) catch e {
     print_error(match e {
+      io.Error(error) if error.reason is :too_many => "{error.unquoted()}; merge the index"
       io.Error(error) => error.unquoted()
       chunks.Damaged(damaged) => "{damaged.file} is damaged; build the index again"
       folder.DamagedManifest(damaged) => "{damaged.file} is lost, damaged or another program's; "

@@ -213,14 +213,14 @@ pub type Segment {
   sections: List<SectionEntry>,
 }
 
-pub fn Segment.open(path: Path, root: Chunk) -> Segment {
+pub fn Segment.open(path: Path, root: Chunk, access: chunks.Access = :held) -> Segment {
   claim every contents: Contents, entries: List<PageEntry>, hidden: List<Text> {
     if succeeds and result.is_read_from(contents) and is_segment(contents, root, entries, hidden) {
       result.pages == entries and result.gone == hidden and result.holds(contents)
     }
   }
 
-  file = chunks.Reader.open(path)
+  file = chunks.Reader.open(path, access)
   Directory { pages, gone, sections } = file.decode<Directory>(root)
   Segment { file, pages, gone, sections }
 }

@@ -14,6 +14,7 @@ before=$("$PROGRAM" search ix า)
 cp -R ix extras
 
 ulimit -n 64
+"$PROGRAM" update ix site 2>&1 | grep -q 'too many files are open; merge the index$'
 test "$("$PROGRAM" merge ix)" = 'merged 102 files into one'
 test "$("$PROGRAM" search ix า)" = "$before"
 test "$("$PROGRAM" merge extras --extras)" = 'merged 101 files into one'

@@ -28,6 +28,15 @@ test "what a browser doesn't show isn't text" {
   expect text_of(`<a href="ลับ">ก</a>`) == "ก"
 }
 
+test "a drawing's script that isn't closed doesn't hide the rest of the page" {
+  // In SVG, the < starts a tag, which swallows </script>.
+  expect text_of("<svg><script>for (i = 0; i<n; i++) draw(i)</script></svg><p>ประกาศ") == "ประกาศ"
+}
+
+test "a stray end tag doesn't show what's in a template" {
+  expect text_of("ก<template></script>ลับ</template>ข") == "กข"
+}
+
 test "what stands in for a frame isn't text" {
   element = each("iframe", "noembed", "noframes")
   expect text_of("ก<{element}>ลับ</{element}>ข").replace(" ", "") == "กข"

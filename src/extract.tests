@@ -37,6 +37,47 @@ test "a stray end tag doesn't show what's in a template" {
   expect text_of("ก<template></script>ลับ</template>ข") == "กข"
 }
 
+type Unseen = script | style | iframe | noembed | noframes
+
+// Parts of a page. Each has ก wherever a browser shows text, and ลับ wherever it doesn't.
+type Part =
+  | words
+  | unseen(Unseen)
+  | stray_end(Unseen)
+  | template(List<Part>)
+  | drawing(DrawingCode, DrawingEnd)
+
+table DrawingCode | source: Str {
+  closed          | "<style>ลับ</style>ก"
+  self_closed     | "<script/>ก"
+  with_child      | "<style>ลับ<g>ลับ</g></script>ลับ</style>ก"
+  unclosed        | "<style>ลับ"
+  end_swallowed   | "<script>ลับ i<n ลับ</script>"
+}
+
+table DrawingEnd | source: Str {
+  end_tag        | "</svg>"
+  html_start_tag | "<div></div>"
+  html_end_tag   | "</p>"
+}
+
+fn source_of(parts: [Part]) -> Text {
+  parts
+    .map(part => match part {
+      :words => "ก"
+      :unseen(element) => "<{element.name}>ลับ<p></template>ลับ</{element.name}>"
+      :stray_end(element) => "</{element.name}>"
+      :template(inside) => "<template>{source_of(inside).replace("ก", "ลับ")}</template>"
+      :drawing(code, end) => "<svg><text>ก{code.source}{end.source}"
+    })
+    .join("")
+}
+
+test "a page's text is all that a browser shows, however its tags are closed" (parts: List<Part>) {
+  source = source_of(parts) + "ก"
+  expect text_of(source).replace(" ", "") == "ก".repeat(source.count("ก"))
+}
+
 test "what stands in for a frame isn't text" {
   element = each("iframe", "noembed", "noframes")
   expect text_of("ก<{element}>ลับ</{element}>ข").replace(" ", "") == "กข"

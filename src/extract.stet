@@ -38,20 +38,20 @@ fn decode(contents: [u8], format: Format) -> Text {
 }
 
 fn html_page(source: Str) -> Page {
-  var title = "", text = "", is_in_title = false, hidden_depth = 0
+  var title = "", text = "", is_in_title = false, hiding = Hiding {}
   for token in html.tokenizer(source) {
     match token {
       :start(tag) => {
         is_in_title = tag.name == "title" and not tag.foreign and title.is_empty()
-        if has_contents(tag) and is_hidden(tag.name) { hidden_depth += 1 }
-        if hidden_depth == 0 and separates_words(tag.name) { text.push(' ') }
+        hiding.start(tag)
+        if hiding.is_shown() and separates_words(tag.name) { text.push(' ') }
       }
       :end(name) => {
         is_in_title = false
-        if hidden_depth == 0 and separates_words(name) { text.push(' ') }
-        if hidden_depth > 0 and is_hidden(name) { hidden_depth -= 1 }
+        hiding.end(name)
+        if hiding.is_shown() and separates_words(name) { text.push(' ') }
       }
-      :text(run) if hidden_depth == 0 => {
+      :text(run) if hiding.is_shown() => {
         text.add(run)
         if is_in_title { title.add(run) }
       }
@@ -62,12 +62,35 @@ fn html_page(source: Str) -> Page {
   Page { title: tidy(title), text: tidy(text) }
 }
 
+// The open elements whose contents a browser leaves out. Templates nest, and the others don't.
+type Hiding { templates: Size = 0, element: Text? = none }
+
+fn Hiding.is_shown(self) -> Bool { @templates == 0 and @element is none }
+
+// In HTML, the next tag after <script> or the like is its end tag. In SVG or MathML there may be
+// others, and the element also ends where the drawing does, as it does at an HTML tag.
+fn Hiding.start(edit self, tag: html.Tag) {
+  if not tag.foreign { @element = none }
+  if not has_contents(tag) { return }
+  if tag.name == "template" { @templates += 1 }
+  if @element is none and is_hidden(tag.name) { @element = tag.name }
+}
+
+fn Hiding.end(edit self, name: Str) {
+  if name == "template" and @templates > 0 {
+    @templates -= 1
+    @element = none
+  }
+
+  if @element == name or name is "svg" | "math" | "p" | "br" { @element = none }
+}
+
 // HTML ignores the slash of <script/>, but SVG doesn't.
 fn has_contents(tag: html.Tag) -> Bool { not (tag.foreign and tag.is_self_closing) }
 
-// Whether a browser leaves out what's inside this element.
+// Whether a browser leaves out what's inside this element, which isn't a template.
 fn is_hidden(element: Str) -> Bool {
-  element is "script" | "style" | "template" | "iframe" | "noembed" | "noframes"
+  element is "script" | "style" | "iframe" | "noembed" | "noframes"
 }
 
 fn separates_words(element: Str) -> Bool {

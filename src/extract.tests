@@ -111,6 +111,11 @@ test "a page may be in TIS-620 if it says so" {
   expect page(concat(["<meta charset=utf-8>", water]), :html) fails UnknownEncoding {}
 }
 
+test "a page's charset may be named in its body" {
+  expect page(concat(["<html><body><meta charset=tis-620>", [0xb9, 0xe9, 0xd3]]), :html).text
+    == "น้ำ"
+}
+
 test "a plain file may be in UTF-16 if it has a byte order mark" {
   expect page([0xff, 0xfe, 0x01, 0x0e], :plain).text == "ก"
 }

@@ -116,6 +116,32 @@ test "a page's charset may be named in its body" {
     == "น้ำ"
 }
 
+// What may come before the tag that names a page's charset. None of it names one.
+table Opening | source: Str {
+  head        | "<html><head>"
+  body        | "<body>"
+  paragraph   | "<p>"
+  other_meta  | "<meta name=keywords content=a>"
+  comment     | "<!-- <meta charset=utf-8> -->"
+  long        | `<a title="`
+}
+
+test "a page is read in the charset that it names, wherever it names it" (openings: List<Opening>) {
+  water: List<u8> = [0xb9, 0xe9, 0xd3]
+  opening = openings.flat_map(part => {
+    concat([part.source, if part is :long { concat([water.repeat(400), `">`]) } else { [] }])
+  })
+
+  label = each(
+    "<meta charset=tis-620>",
+    `<META HTTP-EQUIV="Content-Type" CONTENT="text/html; charset=windows-874">`,
+  )
+  expect page(concat([opening, water, label, water, "<meta charset=utf-8>"]), :html)
+    == Page { title: "", text: "น้ำน้ำ" }
+  expect page(concat([opening, water]), :html) fails UnknownEncoding {}
+  expect page(concat([opening, label, water]), :plain) fails UnknownEncoding {}
+}
+
 test "a plain file may be in UTF-16 if it has a byte order mark" {
   expect page([0xff, 0xfe, 0x01, 0x0e], :plain).text == "ก"
 }

@@ -3,6 +3,7 @@ import html
 import unicode
 import extra/mime
 import html/appearance
+import html/editing
 import ./segment { Page }
 
 pub table Format | content_type: Str {
@@ -34,7 +35,22 @@ pub fn page(contents: [u8], format: Format) -> Page {
 // Valid UTF-8 wins over a page's own label, which often stays TIS-620 after it has been converted.
 fn decode(contents: [u8], format: Format) -> Text {
   if contents.utf8() is some(text) { return text }
-  mime.decode_web_page_strict(contents, format.content_type) catch _ { fail UnknownEncoding {} }
+  decode_as_labeled(contents, format) catch _ { fail UnknownEncoding {} }
+}
+
+fn decode_as_labeled(contents: [u8], format: Format) -> Text {
+  mime.decode_web_page_strict(contents, format.content_type) catch mime.DecodeError.no_charset {
+    if format is :plain { fail UnknownEncoding {} }
+
+    // A browser heeds a <meta> in the body too, but the library looks only before it.
+    mime.decode_web_page_strict(concat([meta_tags(contents), contents]), format.content_type)
+  }
+}
+
+fn meta_tags(contents: [u8]) -> Text {
+  source = contents.utf8_lossy()
+  tags = editing.spans_of(source).filter(span => span.is_start_tag("meta"))
+  tags.map(span => source[span.lo..span.hi]).join("")
 }
 
 fn html_page(source: Str) -> Page {

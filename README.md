@@ -79,14 +79,16 @@ title and text of each page's newest copy. With it in their place, the index has
 before, and one that was gone stays gone.
 
 **An update passes over a page only if its title and text are the same** as the index's newest copy,
-if the files are sound. That's proved of the comparison. That an update or a build looks at every
-page, writes each one that it should and hides those that were deleted is only tested.
+if the files are sound. That's proved of the comparison, and so is that an update keeps the older
+files. That an update or a build looks at every page, writes each one that it should and hides those
+that were deleted is only tested.
 
 **A withdrawn page stays gone.**
-- A withdrawal saves each name on the withdrawn list, and its file hides each page that wasn't on
-  the list already. That it keeps the older files is only tested.
+- A withdrawal that succeeds has saved each name on the withdrawn list, or found them all there. It
+  keeps the older files, and its own hides each page that wasn't on the list already.
 - No command but `restore` saves a list that lacks a name from the one that it read. `restore` takes
-  off just the names that it's given, and changes no page.
+  off just the names that it's given, and changes no page. Reading those names from the command
+  line is only tested.
 - No build or update indexes a page that's on the list that it read.
 - That the list reads back as it was saved, and that commands take turns with it, is only tested.
 

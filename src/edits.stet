@@ -40,6 +40,10 @@ pub fn update(index_folder: Path, site: Path) -> Summary {
     last folder.read_manifest returned found and not folder.is_withdrawn(found, name)
   }
 
+  claim before folder.save_manifest(_, saved) {
+    last folder.read_manifest returned found and folder.adds_a_file(found, saved)
+  }
+
   editor = Editor.open(index_folder)
   index = editor.open_index(:held)
   var changed = List<(Text, Page)>(), present = Set<Text>(), unreadable = List<Text>()
@@ -82,12 +86,21 @@ fn is_up_to_date(index: Index, name: Str, page: Page) -> Bool {
 
 // Hides the pages at once, and keeps later updates and builds from indexing them.
 pub fn withdraw(index_folder: Path, names: Set<Text>) {
+  // It reports success only if it has saved the list, or had nothing to add to it.
+  claim if succeeds and folder.save_manifest never called {
+    last folder.read_manifest returned found
+      and every name in names { folder.is_withdrawn(found, name) }
+  }
+
+  claim if succeeds and folder.save_manifest called { folder.save_manifest returned _ }
   claim before folder.save_manifest(_, saved) {
     every name in names { saved.withdrawn.has(name) }
   }
 
   claim before folder.save_manifest(_, saved) {
-    last folder.read_manifest returned found and folder.keeps_withdrawn(found, saved)
+    last folder.read_manifest returned found
+      and folder.keeps_withdrawn(found, saved)
+      and folder.adds_a_file(found, saved)
   }
 
   claim Writer.add_page never called
@@ -116,6 +129,7 @@ pub fn withdraw(index_folder: Path, names: Set<Text>) {
 
 // Lets the next update or build index the pages. Their old copies stay hidden.
 pub fn restore(index_folder: Path, names: Set<Text>) {
+  claim if succeeds { folder.save_manifest returned _ }
   claim before folder.save_manifest(_, saved) {
     last folder.read_manifest returned some(was) and saved.files == was.files and every name: Text {
       saved.withdrawn.has(name) == (was.withdrawn.has(name) and not names.has(name))

@@ -29,6 +29,13 @@ pub spec fn keeps_withdrawn(before: Manifest?, after: Manifest) -> Bool {
   }
 }
 
+// Whether all of the old files are still listed, with one new one after them.
+pub spec fn adds_a_file(before: Manifest?, after: Manifest) -> Bool {
+  before is some(manifest)
+    and after.files.size == manifest.files.size + 1
+    and after.files[..manifest.files.size] == manifest.files
+}
+
 // The folder has no manifest.
 pub data NoIndex { folder: Text }
 

@@ -8,6 +8,7 @@ import ./edits
 import ./extract
 import ./folder
 import ./page_names { from_typed, printed }
+import ./phrase as phrases
 import ./search
 import ./segment { Segment }
 
@@ -132,6 +133,10 @@ fn read_phrase(typed: Str) -> Text {
 
 fn run_search(index_folder: Path, typed: Str, options: SearchOptions) -> u8 {
   claim never uses files except [files.read]
+  claim before Segment.read_skips(_, list) {
+    last read_phrase returned phrase and phrases.is_in_phrase(list.pair, phrase)
+  }
+
   claim if options.limit is some(limit) { Segment.read_page.calls.size <= limit }
 
   phrase = read_phrase(typed)

@@ -57,7 +57,7 @@ pub spec fn are_matches(starts: [Size], pairs: [Text], phrase: [u8]) -> Bool {
   every at: Size { starts.has(at) == is_pair_match(pairs, phrase, at) }
 }
 
-spec fn is_in_phrase(pair: [u8], phrase: [u8]) -> Bool {
+pub spec fn is_in_phrase(pair: [u8], phrase: [u8]) -> Bool {
   if groups.count(phrase) == 1 { return groups.first_group(pair) == phrase }
   any n in 0..groups.count(phrase) - 1 { pair == groups.pair(phrase, n) }
 }

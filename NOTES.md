@@ -7,6 +7,12 @@
   vowels that stand beside a letter (เ แ โ ใ ไ ะ า) are groups of their own, so `กา` is found in `เกาะ`.
 - **Does a withdrawn page come back if its file is still on the site?** We assume not, even if the
   file changes or the index is built again. The webmaster has to restore it by name.
+- **May a page be withdrawn while it isn't in the index?** We refuse, to catch mistyped names. So a
+  page that's new, deleted for now or left out for its encoding can't be withdrawn until an update
+  has made it searchable. The alternative is to take any name, with a warning.
+- **Should a file that's UTF-8 by chance be left out?** We read it as UTF-8, so its Thai is lost
+  with no warning. That happens to Thai in UTF-16 with no byte order mark, and to a TIS-620 page
+  whose only Thai is a word such as `รถ`. The alternative is to leave out files that look like these.
 
 ## Rules that must always hold
 1. A search finds exactly the matches that a plain scan on the same group boundaries would find.
@@ -31,7 +37,7 @@
 - An excerpt has up to 24 groups on each side of its first match.
 - Links inside the site, and files and folders whose names start with a dot, aren't indexed.
 - A file that's valid UTF-8 is read as that, whatever its `<meta>` says. Any other needs a byte
-  order mark or, in HTML, a declared charset. Encodings are never guessed.
+  order mark or, in HTML, a charset that's declared anywhere in it. Encodings are never guessed.
 - A page whose encoding can't be read is left out, and its old copy is no longer searched. A file
   or folder that can't be read at all fails the command, which then changes nothing.
 - An update compares titles and text, not dates, and writes no file if nothing has changed.

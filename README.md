@@ -40,7 +40,8 @@ rain.txt (1 match)
 | `search INDEX PHRASE` | Prints the pages with the most matches first. `--limit N` limits the pages, and `--excerpts N` the excerpts of each (3 by default). |
 
 The exit code is 0 for success, 1 if a search found nothing, 2 for a failure, and 3 if a build or
-an update finished but left out a page whose encoding it couldn't read.
+an update finished but left out a page whose encoding it couldn't read. It's 101 if the output
+couldn't be written, or 141 if its pipe was closed, though a change has been made by then.
 
 Pages are `.html`, `.htm` and `.txt` files in UTF-8. An HTML page may be in TIS-620 or Windows-874
 if a `<meta>` tag says so. Keep INDEX out of the public site: it has each page's text, and a
@@ -101,7 +102,10 @@ That this survives a crash is only tested.
 - What a search reads is tested by watching its reads, and by spoiling the lists, blocks and pages
   that it shouldn't need.
 - Excerpts are tested on generated pages: each is a run of the page's whole groups, with the phrase
-  in each bracket. The text that's taken from HTML is tested on examples.
+  in each bracket. The text that's taken from HTML is tested on examples, and on generated pages
+  with badly nested tags or a late `<meta>`.
+- A name that's printed is tested, on generated names, to withdraw and restore just its own page.
+- A merge is tested to keep only a few files open, however many it merges.
 - Each command that changes the index is tested with a kill, a power cut and a disk error at its
   file operations, and beside a search or another change.
 - Every piece of the index is checked against its checksum as it's read. With each byte of a small

@@ -37,6 +37,19 @@ test "a stray end tag doesn't show what's in a template" {
   expect text_of("ก<template></script>ลับ</template>ข") == "กข"
 }
 
+test "a script after a drawing that's left open isn't text" {
+  outer = each("div", "a", "li", "span")
+  drawing = each(`<svg><path d="M0"/>`, "<math><mrow>")
+  unseen = each("script", "style", "iframe")
+  code = `var s="<p>น้ำท่วมลับ</p>";`
+  expect text_of("<{outer}>{drawing}</{outer}><{unseen}>{code}</{unseen}><p>ข่าวน้ำท่วม") == "ข่าวน้ำท่วม"
+}
+
+test "a script after a drawing that's left open doesn't name the page's charset" {
+  opening = `<body><div><svg></div><script>s="<meta charset=utf-8>"</script><meta charset=tis-620>`
+  expect page(concat([opening, [0xb9, 0xe9, 0xd3]]), :html).text == "น้ำ"
+}
+
 type Unseen = script | style | iframe | noembed | noframes
 
 // Parts of a page. Each has ก wherever a browser shows text, and ลับ wherever it doesn't.

@@ -22,10 +22,14 @@
 5. A search reads only the lists it needs, and changes nothing.
 6. If a command is cut short, or runs beside another, I get the old index or the new one, never a mix.
 7. A damaged index is reported, and never gives me a wrong answer.
+8. A script or a style that a browser hides isn't searched, and the visible text after it is.
 
 ## Other rules
 - A page's text is its title and what's between its tags. Attributes, comments, scripts, styles,
   templates and what stands in for frames aren't searched. Text that CSS or `hidden` hides is.
+- A drawing (SVG or MathML) that's left open ends at the end tag of an element around it. Where a
+  browser leaves it open, so do we: at `</body>`, at `</form>`, and at an end tag that closes
+  nothing, like the last in `<span><div><svg></span>`.
 - The edge of a paragraph, a cell or another block counts as a space, and inline markup doesn't.
 - In pages and phrases alike, a run of spaces or control characters is one space, none counts at
   either end, and invisible characters such as the zero-width space are dropped.

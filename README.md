@@ -103,7 +103,8 @@ That this survives a crash is only tested.
   that it shouldn't need.
 - Excerpts are tested on generated pages: each is a run of the page's whole groups, with the phrase
   in each bracket. The text that's taken from HTML is tested on examples, and on generated pages
-  with badly nested tags or a late `<meta>`.
+  with badly nested tags, drawings that are left open or a late `<meta>`. What a browser shows of
+  those is worked out from the HTML standard, and no browser is run.
 - A name that's printed is tested, on generated names, to withdraw and restore just its own page.
 - A merge is tested to keep only a few files open, however many it merges.
 - Each command that changes the index is tested with a kill, a power cut and a disk error at its

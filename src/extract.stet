@@ -1,9 +1,9 @@
 // Turns a file of the site into the text that a reader sees, which is what's searched.
-import html
 import unicode
 import extra/mime
 import html/appearance
 import html/editing
+import ./elements
 import ./segment { Page }
 
 pub table Format | content_type: Str {
@@ -48,65 +48,33 @@ fn decode_as_labeled(contents: [u8], format: Format) -> Text {
 }
 
 fn meta_tags(contents: [u8]) -> Text {
-  source = contents.utf8_lossy()
-  tags = editing.spans_of(source).filter(span => span.is_start_tag("meta"))
-  tags.map(span => source[span.lo..span.hi]).join("")
+  var tags = ""
+  elements.each_token(contents.utf8_lossy(), (token, _) => {
+    if token is :start(tag) and tag.name == "meta" { tags.add(editing.written(tag)) }
+  })
+
+  tags
 }
 
 fn html_page(source: Str) -> Page {
-  var title = "", text = "", is_in_title = false, hiding = Hiding {}
-  for token in html.tokenizer(source) {
-    match token {
-      :start(tag) => {
-        is_in_title = tag.name == "title" and not tag.foreign and title.is_empty()
-        hiding.start(tag)
-        if hiding.is_shown() and separates_words(tag.name) { text.push(' ') }
-      }
-      :end(name) => {
-        is_in_title = false
-        hiding.end(name)
-        if hiding.is_shown() and separates_words(name) { text.push(' ') }
-      }
-      :text(run) if hiding.is_shown() => {
-        text.add(run)
-        if is_in_title { title.add(run) }
-      }
-      :text(_) | :comment(_) => {}
+  var title = "", text = "", is_in_title = false
+  elements.each_token(source, (token, is_shown) => match token {
+    :start(tag) => {
+      is_in_title = tag.name == "title" and not tag.foreign and title.is_empty()
+      if is_shown and separates_words(tag.name) { text.push(' ') }
     }
-  }
+    :end(name) => {
+      is_in_title = false
+      if is_shown and separates_words(name) { text.push(' ') }
+    }
+    :text(run) if is_shown => {
+      text.add(run)
+      if is_in_title { title.add(run) }
+    }
+    :text(_) | :comment(_) => {}
+  })
 
   Page { title: tidy(title), text: tidy(text) }
-}
-
-// The open elements whose contents a browser leaves out. Templates nest, and the others don't.
-type Hiding { templates: Size = 0, element: Text? = none }
-
-fn Hiding.is_shown(self) -> Bool { @templates == 0 and @element is none }
-
-// In HTML, the next tag after <script> or the like is its end tag. In SVG or MathML there may be
-// others, and the element also ends where the drawing does, as it does at an HTML tag.
-fn Hiding.start(edit self, tag: html.Tag) {
-  if not tag.foreign { @element = none }
-  if not has_contents(tag) { return }
-  if tag.name == "template" { @templates += 1 }
-  if @element is none and is_hidden(tag.name) { @element = tag.name }
-}
-
-fn Hiding.end(edit self, name: Str) {
-  if name == "template" and @templates > 0 {
-    @templates -= 1
-    @element = none
-  }
-
-  if @element == name or name is "svg" | "math" | "p" | "br" { @element = none }
-}
-
-// HTML ignores the slash of <script/>, but SVG doesn't.
-fn has_contents(tag: html.Tag) -> Bool { not (tag.foreign and tag.is_self_closing) }
-
-// Whether a browser leaves out what's inside this element, which isn't a template.
-fn is_hidden(element: Str) -> Bool {
-  element is "script" | "style" | "iframe" | "noembed" | "noframes"
 }
 
 fn separates_words(element: Str) -> Bool {

@@ -169,6 +169,20 @@ test "an end tag ends a drawing just if it closes an element around it" {
   }
 }
 
+const tag_names =
+  "svg math foreignObject mi div span p a b h1 h2 li dd ul table tr td caption form".split(' ')
+    .map(name => copy name)
+
+type TagName = Size where it < tag_names.size
+
+test "after tags in any order, a script that follows a block is hidden" (
+  tags: List<(Bool, TagName)>,
+) {
+  opening = tags.map(((is_end, n)) => "<{if is_end { "/" } else { "" }}{tag_names[n]}>ก").join("")
+  expect text_of("{opening}<div>{Unseen.script.source()}ก").replace(" ", "")
+    == "ก".repeat(tags.size + 1)
+}
+
 test "what stands in for a frame isn't text" {
   element = each("iframe", "noembed", "noframes")
   expect text_of("ก<{element}>ลับ</{element}>ข").replace(" ", "") == "กข"

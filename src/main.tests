@@ -124,6 +124,17 @@ test "a page in an unknown encoding is reported, and the rest are indexed" with 
   })
 }
 
+test "Thai in UTF-16 with no byte order mark is reported too" with scenarios {
+  with_index(() => {
+    write_file("site/old.txt", "\u{19}\u{e}I\u{e}3\u{e}\u{17}\u{e}H\u{e}'\u{e}!\u{e}")  // น้ำท่วม
+    expect run_command("build ix site") == CommandResult {
+      exit_code: 3,
+      stdout: "indexed 3 pages\n",
+      stderr: "thaisearch: left out old.txt: it isn't UTF-8, or valid in a charset that it names\n",
+    }
+  })
+}
+
 test "mistakes on the command line are refused, and change nothing" with scenarios {
   with_index(() => {
     expect run_command("search ix ' '") == refusal("the phrase is empty")

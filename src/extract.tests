@@ -250,3 +250,31 @@ test "a page is read in the charset that it names, wherever it names it" (openin
 test "a plain file may be in UTF-16 if it has a byte order mark" {
   expect page([0xff, 0xfe, 0x01, 0x0e], :plain).text == "ก"
 }
+
+type Thai = u16 where 0x0e01 <= it <= 0x0e5b
+type Ascii = u8 where it < 0x80
+type ByteOrder = little | big
+
+test "Thai in UTF-16 is read rightly or left out, and never lost" (
+  before: List<Ascii>,
+  thai: List<Thai>,
+  after: List<Ascii>,
+  order: ByteOrder,
+  format: Format,
+) {
+  units = before.map(c => u16(c)) + [0x0e01] + thai.map(c => u16(c)) + after.map(c => u16(c))
+  text = units.map(unit => "{Char.of(u32(unit)) else panic("it's no surrogate")}").join("")
+  expect page(utf16([0xfeff] + units, order), format) == page(text.bytes, format)
+  expect page(utf16(units, order), format) fails UnknownEncoding {}
+}
+
+fn utf16(units: [u16], order: ByteOrder) -> List<u8> {
+  units.flat_map(unit => concat([if order is :little { unit.le_bytes() } else { unit.be_bytes() }]))
+}
+
+test "any other file that's valid UTF-8 is read as that" (ascii: List<Ascii>, other: Text) {
+  text = ascii.map(c => "{Char(c)}").join("")
+  for source in [text.replace("\u{e}", ""), "{text}\u{e}\u{80}{other}", "{other}ก\u{e}{text}"] {
+    expect page(source.bytes, :plain).text == tidy(source)
+  }
+}

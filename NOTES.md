@@ -10,9 +10,6 @@
 - **May a page be withdrawn while it isn't in the index?** We refuse, to catch mistyped names. So a
   page that's new, deleted for now or left out for its encoding can't be withdrawn until an update
   has made it searchable. The alternative is to take any name, with a warning.
-- **Should a file that's UTF-8 by chance be left out?** We read it as UTF-8, so its Thai is lost
-  with no warning. That happens to Thai in UTF-16 with no byte order mark, and to a TIS-620 page
-  whose only Thai is a word such as `รถ`. The alternative is to leave out files that look like these.
 
 ## Rules that must always hold
 1. A search finds exactly the matches that a plain scan on the same group boundaries would find.
@@ -40,8 +37,10 @@
   `\xHH`. `withdraw` and `restore` read `\xHH` as that byte, and anything else as itself.
 - An excerpt has up to 24 groups on each side of its first match.
 - Links inside the site, and files and folders whose names start with a dot, aren't indexed.
-- A file that's valid UTF-8 is read as that, whatever its `<meta>` says. Any other needs a byte
-  order mark or, in HTML, a charset that's declared anywhere in it. Encodings are never guessed.
+- A file whose bytes are all below 0x80 is left out if one of them is 0x0E, as in Thai that's in
+  UTF-16 with no byte order mark.
+- Otherwise a file that's valid UTF-8 is read as that, whatever its `<meta>` says. Any other needs a
+  byte order mark or, in HTML, a charset that's declared anywhere in it. Encodings are never guessed.
 - A page whose encoding can't be read is left out, and its old copy is no longer searched. A file
   or folder that can't be read at all fails the command, which then changes nothing.
 - An update compares titles and text, not dates, and writes no file if nothing has changed.

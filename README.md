@@ -44,10 +44,14 @@ an update finished but left out a page whose encoding it couldn't read. It's 101
 couldn't be written, or 141 if its pipe was closed, though a change has been made by then.
 
 Pages are `.html`, `.htm` and `.txt` files in UTF-8. An HTML page may be in TIS-620 or Windows-874
-if a `<meta>` tag says so. Keep INDEX out of the public site: it has each page's text, and a
-withdrawn page's stays there until a full merge or a build. Merge now and then, since the
-other commands keep every extra file open. [NOTES.md](NOTES.md) has the finer rules, and
-[src/segment.stet](src/segment.stet) describes the file format.
+if a `<meta>` tag says so. Thai in UTF-16 needs a byte order mark, and is left out with a warning
+if it has none. But a TIS-620 page that's valid UTF-8 by chance, such as one whose only Thai is
+`รถ`, is misread with no warning, whatever its `<meta>` says. Save such a page as UTF-8.
+
+Keep INDEX out of the public site: it has each page's text, and a withdrawn page's stays there until
+a full merge or a build. Merge now and then, since the other commands keep every extra file open.
+[NOTES.md](NOTES.md) has the finer rules, and [src/segment.stet](src/segment.stet) describes the
+file format.
 
 On a generated site of 50,000 pages (760 MB), a build took 21 s and 480 MB of memory, and wrote
 940 MB. An update took 4 s, and a full merge 15 s. A search with `--limit` took 20 to 50 ms for a
@@ -105,6 +109,7 @@ That this survives a crash is only tested.
   in each bracket. The text that's taken from HTML is tested on examples, and on generated pages
   with badly nested tags, drawings that are left open or a late `<meta>`. What a browser shows of
   those is worked out from the HTML standard, and no browser is run.
+- Generated Thai in UTF-16 is tested to be read rightly or left out.
 - A name that's printed is tested, on generated names, to withdraw and restore just its own page.
 - A merge is tested to keep only a few files open, however many it merges.
 - Each command that changes the index is tested with a kill, a power cut and a disk error at its

@@ -34,9 +34,13 @@ pub fn page(contents: [u8], format: Format) -> Page {
 
 // Valid UTF-8 wins over a page's own label, which often stays TIS-620 after it has been converted.
 fn decode(contents: [u8], format: Format) -> Text {
+  if looks_like_thai_utf16(contents) { fail UnknownEncoding {} }
   if contents.utf8() is some(text) { return text }
   decode_as_labeled(contents, format) catch _ { fail UnknownEncoding {} }
 }
+
+// In UTF-16, a Thai character is 0x0E and another byte below 0x80, which would pass for UTF-8.
+fn looks_like_thai_utf16(contents: [u8]) -> Bool { contents.is_ascii() and contents.has(0x0e) }
 
 fn decode_as_labeled(contents: [u8], format: Format) -> Text {
   mime.decode_web_page_strict(contents, format.content_type) catch mime.DecodeError.no_charset {

@@ -1,25 +1,19 @@
 # Notes
 
 ## Open questions
-- **Should spellings that look alike match?** SPEC.md asks for exactly what a plain scan finds, so
-  they don't: `covid` doesn't find `COVID`, and `สำนัก` doesn't find `สํานัก` (typed with ◌ํ and า).
-- **Which vowels are "attached"?** We take it to mean those above or below a letter, and ำ. The
-  vowels that stand beside a letter (เ แ โ ใ ไ ะ า) are groups of their own, so `กา` is found in `เกาะ`.
-- **Does a withdrawn page come back if its file is still on the site?** We assume not, even if the
-  file changes or the index is built again. The webmaster has to restore it by name.
-- **May a page be withdrawn while it isn't in the index?** We refuse, to catch mistyped names. So a
-  page that's new, deleted for now or left out for its encoding can't be withdrawn until an update
-  has made it searchable. The alternative is to take any name, with a warning.
+None.
 
 ## Rules that must always hold
 1. A search finds exactly the matches that a plain scan on the same group boundaries would find.
 2. Only the newest copy of a page is searched.
-3. A withdrawn page stays gone after any merge, update or build, until I restore it.
+3. A page that I withdraw, ahead of time or not, is never found until I restore it, whatever is
+   built, updated or merged.
 4. A merge never changes what a search finds.
 5. A search reads only the lists it needs, and changes nothing.
 6. If a command is cut short, or runs beside another, I get the old index or the new one, never a mix.
 7. A damaged index is reported, and never gives me a wrong answer.
 8. A script or a style that a browser hides isn't searched, and the visible text after it is.
+9. A withdrawal that's refused changes nothing.
 
 ## Other rules
 - A page's text is its title and what's between its tags. Attributes, comments, scripts, styles,
@@ -30,6 +24,10 @@
 - The edge of a paragraph, a cell or another block counts as a space, and inline markup doesn't.
 - In pages and phrases alike, a run of spaces or control characters is one space, none counts at
   either end, and invisible characters such as the zero-width space are dropped.
+- Spellings that only look alike don't match: `covid` doesn't find `COVID`, and `สำนัก` doesn't find
+  `สํานัก` (typed with ◌ํ and า).
+- The attached vowels are those above or below a letter, and ำ. Those that stand beside a letter
+  (เ แ โ ใ ไ ะ า) are groups of their own, so `กา` is found in `เกาะ`.
 - The combining marks of other scripts are attached too. A mark after a space joins the space.
 - Overlapping matches all count, so `นานา` is in `นานานา` twice. No match crosses from page to page.
 - Pages with as many matches as each other are printed in the order of their names.
@@ -46,8 +44,15 @@
 - An update compares titles and text, not dates, and writes no file if nothing has changed.
 - A deleted page comes back when its file does. A withdrawal goes by name, so it doesn't follow a
   file that's renamed.
-- `withdraw` refuses a name that's neither indexed nor withdrawn, and `restore` one that isn't
-  withdrawn. Either then changes nothing.
+- A withdrawn page stays out even if its file changes. Builds and updates pass over that file with
+  no warning.
+- Without `--ahead`, `withdraw` refuses a name that's neither indexed nor withdrawn. `restore`
+  refuses one that isn't withdrawn. Either then changes nothing.
+- `withdraw --ahead` takes such a name, says on standard error that it wasn't in the index, and
+  exits with 0. It still needs an index, and counts each different name once.
+- `withdraw --ahead` refuses all of its names if no page could have one of them: if a part between
+  slashes is empty or starts with a dot, or it doesn't end in `.html`, `.htm` or `.txt`, in any case
+  of letters.
 - Commands that change an index wait their turn. A search never waits.
 - If an index has more files than the system lets a program open, a search, `status`, an update and
   a withdrawal fail, and say to merge it. A merge and a build work with any number of files.

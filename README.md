@@ -57,6 +57,9 @@ On a generated site of 50,000 pages (760 MB), a build took 21 s and 480 MB of me
 940 MB. An update took 4 s, and a full merge 15 s. A search with `--limit` took 20 to 50 ms for a
 phrase, 0.2 s for a word that's on every page, and 2 s for the single letter า.
 
+A phrase that repeats itself is slow, since a pair's list is read again for each repeat. A search
+for 100 dots took about 5 s on 2,000 pages of forms with dotted lines.
+
 ## What's proved
 These are about what a command gives or saves. A command that always failed would meet them too, so
 that commands succeed is only tested.

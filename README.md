@@ -33,7 +33,7 @@ rain.txt (1 match)
 |-|-|
 | `build INDEX SITE` | Indexes the folder SITE afresh, into the folder INDEX. This also mends a damaged index file. |
 | `update INDEX SITE` | Puts new, changed and deleted pages in a small extra file. |
-| `withdraw INDEX PAGE...` | Hides pages, named as a search prints them, even if their files stay on the site. |
+| `withdraw INDEX PAGE...` | Hides pages, named as a search prints them, even if their files stay on the site. With `--ahead` it also takes names that the index doesn't have, such as an embargoed page's, and says which those were. |
 | `restore INDEX PAGE...` | Lets the next update or build index them again. |
 | `merge INDEX` | Merges the index's files into one. With `--extras` it leaves the main file alone, which is quicker. |
 | `status INDEX` | Counts the pages and files, and lists the withdrawn pages. |
@@ -92,8 +92,11 @@ files. That an update or a build looks at every page, writes each one that it sh
 that were deleted is only tested.
 
 **A withdrawn page stays gone.**
-- A withdrawal that succeeds has saved each name on the withdrawn list, or found them all there. It
-  keeps the older files, and its own hides each page that wasn't on the list already.
+- A withdrawal that succeeds, with `--ahead` or without, has saved each name on the withdrawn list,
+  or found them all there. It keeps the older files, and its own hides each page that wasn't on the
+  list already.
+- A withdrawal that's refused for one of its names writes no index file, and saves no list. Which
+  names are refused is only tested.
 - No command but `restore` saves a list that lacks a name from the one that it read. `restore` takes
   off just the names that it's given, and changes no page. Reading those names from the command
   line is only tested.

@@ -10,7 +10,7 @@ import ./versions { newest }
 pub data Summary { indexed: Size = 0, removed: Size = 0, unreadable: List<Text> = [] }
 
 // A name that was given to `withdraw` or `restore` is probably mistyped.
-pub type WrongName = not_indexed(Text) | not_withdrawn(Text)
+pub type WrongName = not_indexed(Text) | not_withdrawn(Text) | impossible(Text)
 
 // Replaces all of the index's segments with one, without reading them.
 pub fn build(index_folder: Path, site: Path) -> Summary {
@@ -84,8 +84,14 @@ fn is_up_to_date(index: Index, name: Str, page: Page) -> Bool {
   index.locate(name) is some(location) and index.read_page(location) == page
 }
 
-// Hides the pages at once, and keeps later updates and builds from indexing them.
-pub fn withdraw(index_folder: Path, names: Set<Text>) {
+// Hides the pages at once, and keeps later updates and builds from indexing them. Returns the
+// names that were neither indexed nor withdrawn, which are refused unless `is_ahead`.
+pub fn withdraw(index_folder: Path, names: Set<Text>, is_ahead: Bool = false) -> List<Text> {
+  // A refusal changes nothing.
+  claim if fails WrongName(_) {
+    folder.write_segment never called and folder.save_manifest never called
+  }
+
   // It reports success only if it has saved the list, or had nothing to add to it.
   claim if succeeds and folder.save_manifest never called {
     last folder.read_manifest returned found
@@ -109,14 +115,16 @@ pub fn withdraw(index_folder: Path, names: Set<Text>) {
       and every name in names { folder.is_withdrawn(found, name) or writer.gone.has(name) }
   }
 
+  for name in names {
+    if is_ahead and not sites.is_page_name(name) { fail WrongName.impossible(name) }
+  }
+
   var editor = Editor.open(index_folder)
   index = editor.open_index(:held)
   fresh = names.difference(editor.withdrawn)
-  for name in fresh {
-    if index.locate(name) is none { fail WrongName.not_indexed(name) }
-  }
-
-  if fresh.is_empty() { return }
+  unknown = fresh.keys().filter(name => index.locate(name) is none)
+  if not is_ahead and unknown.first() is some(name) { fail WrongName.not_indexed(name) }
+  if fresh.is_empty() { return unknown }
   editor.withdrawn.add_all(fresh)
   editor.commit(index.segments.size, (edit writer) => {
     for name in fresh {
@@ -125,6 +133,8 @@ pub fn withdraw(index_folder: Path, names: Set<Text>) {
       writer.mark_gone(name)
     }
   })
+
+  unknown
 }
 
 // Lets the next update or build index the pages. Their old copies stay hidden.

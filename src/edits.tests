@@ -11,6 +11,7 @@ table Name | file: Str {
   a        | "a.html"
   b        | "b.html"
   c        | "c.html"
+  late     | "late.html"  // isn't on the site at first
 }
 
 type Step =
@@ -21,6 +22,7 @@ type Step =
   | update
   | build
   | withdraw(Name)
+  | withdraw_ahead(Name)
   | restore(Name)
   | merge(kept: Kept)
 
@@ -62,11 +64,18 @@ fn Model.apply(edit self, step: Step) {
       @refresh()
     }
     :withdraw(name) if @searched.has(name.file) or @withdrawn.has(name.file) => {
-      withdraw("ix", only(name))
+      expect withdraw("ix", only(name)).is_empty()
       _ = @searched.swap_remove(name.file)
       @withdrawn.add(name.file)
     }
     :withdraw(name) => expect withdraw("ix", only(name)) fails WrongName.not_indexed(_)
+    :withdraw_ahead(name) => {
+      is_known = @searched.has(name.file) or @withdrawn.has(name.file)
+      expect withdraw("ix", only(name), is_ahead: true)
+        == if is_known { [] } else { only(name).keys() }
+      _ = @searched.swap_remove(name.file)
+      @withdrawn.add(name.file)
+    }
     :restore(name) if @withdrawn.has(name.file) => {
       restore("ix", only(name))
       _ = @withdrawn.swap_remove(name.file)
@@ -85,6 +94,7 @@ fn only(name: Name) -> Set<Text> { Set.of([copy name.file]) }
 
 fn Model.check(self, phrases: [Text]) {
   index = folder.open_index("ix")
+  expect index.withdrawn == @withdrawn
   expect index.page_names() == @searched.keys().sorted()
   for name, page in @searched {
     expect index.read_page(index.locate(name) else panic("it's among the names")) == page
@@ -100,7 +110,7 @@ fn Model.check(self, phrases: [Text]) {
 
 test "after any commands, a search finds what a scan of the newest pages does" (steps: List<Step>) {
   var state = Model {}
-  for name in Name.all {
+  for name in [Name.a, :b, :c] {
     io.make_folders("site")
     state.apply(:write(name, [:ko, :mai_ek, :sara_aa, :no, :ko]))
   }

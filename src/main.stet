@@ -21,11 +21,15 @@ type Command =
   | build(index: cli.File, site: cli.File)   // index every page of the site afresh
   | update(index: cli.File, site: cli.File)  // put the site's changes in a small extra file
   // keep pages out of the index, even if their files stay
-  | withdraw(index: cli.File, pages: Pages)
+  | withdraw(index: cli.File, pages: Pages, WithdrawOptions)
   | restore(index: cli.File, pages: Pages)  // let the next update index withdrawn pages again
   | merge(index: cli.File, MergeOptions)  // merge the index's files into one
   | status(index: cli.File)  // count the pages and files, and list the withdrawn pages
   | search(index: cli.File, phrase: Text, SearchOptions)  // print the pages that have the phrase
+
+data WithdrawOptions {
+  ahead: Bool,  // also take names that the index doesn't have
+}
 
 data MergeOptions {
   extras: Bool,  // merge only the extra files, which is quicker
@@ -40,6 +44,7 @@ type Pages = List<Text> where it.size > 0
 type Limit = Int where it >= 1
 
 Command is cli.Cli
+WithdrawOptions is cli.Cli
 MergeOptions is cli.Cli
 SearchOptions is cli.Cli { limit as "-n --limit N", excerpts as "-e --excerpts N" }
 
@@ -76,7 +81,8 @@ fn run(command: Command) -> u8 {
   match command {
     :build(index, site) => print_summary(edits.build(index.path(), site.path()))
     :update(index, site) => print_summary(edits.update(index.path(), site.path()))
-    :withdraw(index, pages) => run_withdraw(index.path(), Set.of(pages.map(from_typed)))
+    :withdraw(index, pages, options) =>
+      run_withdraw(index.path(), Set.of(pages.map(from_typed)), options)
     :restore(index, pages) => run_restore(index.path(), Set.of(pages.map(from_typed)))
     :merge(index, options) => run_merge(index.path(), options)
     :status(index) => run_status(index.path())
@@ -96,8 +102,11 @@ fn print_summary(summary: edits.Summary) -> u8 {
   if summary.unreadable.is_empty() { 0 } else { exit_pages_left_out }
 }
 
-fn run_withdraw(index_folder: Path, names: Set<Text>) -> u8 {
-  edits.withdraw(index_folder, names)
+fn run_withdraw(index_folder: Path, names: Set<Text>, options: WithdrawOptions) -> u8 {
+  for name in edits.withdraw(index_folder, names, is_ahead: options.ahead) {
+    print_error("{printed(name)} wasn't in the index; it's withdrawn ahead of time")
+  }
+
   Console.print("withdrew {count_pages(names.size)}")
   0
 }
@@ -165,7 +174,10 @@ fn main() -> u8 {
         + "build in a new folder, and repeat any withdrawals"
       folder.NoIndex(missing) => "there's no index in {missing.folder}; make one with build"
       edits.WrongName(:not_indexed(name)) =>
-        "the index has no page {printed(name)}; nothing was withdrawn"
+        "the index has no page {printed(name)}; nothing was withdrawn; "
+          + "use --ahead to withdraw it anyway"
+      edits.WrongName(:impossible(name)) =>
+        "no page can be named {printed(name)}; nothing was withdrawn"
       edits.WrongName(:not_withdrawn(name)) =>
         "{printed(name)} isn't withdrawn; nothing was restored"
       BadPhrase(problem) => problem.message

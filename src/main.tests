@@ -222,13 +222,86 @@ test "a restored page comes back with the next update, and its old copy never do
 
 test "one mistyped name refuses a whole withdrawal or restoration" with scenarios {
   with_index(() => {
-    expect run_command("withdraw ix forest.htm site/index.html")
-      == refusal("the index has no page site/index.html; nothing was withdrawn")
+    expect run_command("withdraw ix forest.htm site/index.html") == refusal(
+      "the index has no page site/index.html; nothing was withdrawn; "
+        + "use --ahead to withdraw it anyway"
+    )
     expect found("ป่าไม้") == ["forest.htm"]
     expect run_command("withdraw ix forest.htm").exit_code == 0
     expect run_command("restore ix forest.htm index.html")
       == refusal("index.html isn't withdrawn; nothing was restored")
     expect run_command("update ix site").stdout == "indexed 0 pages\n"
+  })
+}
+
+fn not_in_index(name: Str) -> Text {
+  "thaisearch: {name} wasn't in the index; it's withdrawn ahead of time\n"
+}
+
+test "a page that's withdrawn ahead of time isn't found until it's restored" with scenarios {
+  with_index(() => {
+    expect run_command("withdraw ix index.html").exit_code == 0
+    expect run_command("withdraw --ahead ix plan.html index.html forest.htm old.TXT plan.html")
+      == CommandResult {
+        stdout: "withdrew 4 pages\n",
+        stderr: not_in_index("plan.html") + not_in_index("old.TXT"),
+      }
+
+    expect run_command("withdraw ix plan.html") == CommandResult { stdout: "withdrew 1 page\n" }
+    expect run_command("status ix").stdout
+      == "1 page in 3 files\nwithdrawn: forest.htm\n"
+        + "withdrawn: index.html\nwithdrawn: old.TXT\nwithdrawn: plan.html\n"
+
+    write_file("site/plan.html", "แผนลับ")
+    write_file("site/old.TXT", [0xb9, 0xe9, 0xd3])
+    for command in ["merge ix --extras", "merge ix", "update ix site", "build ix site"] {
+      expect run_command(command) is CommandResult { exit_code: 0, stderr: "", .. }
+      expect found("ลับ").is_empty() and found("ป่าไม้").is_empty()
+    }
+
+    expect run_command("restore ix plan.html").exit_code == 0
+    expect run_command("update ix site") == CommandResult { stdout: "indexed 1 page\n" }
+    expect found("ลับ") == ["plan.html"]
+  })
+}
+
+test "a name that no page could have refuses a whole withdrawal ahead of time" with scenarios {
+  with_index(() => {
+    manifest = read_file_bytes("ix/manifest")
+    for name in [
+      "/a.html", "./a.html", "a//b.html", ".a.html", "a/../b.html", "a/.html", "a.html/", "a.pdf",
+      "html", "a.html/b", "",
+    ] {
+      expect run_command("withdraw --ahead ix forest.htm plan.html '{name}'")
+        == refusal("no page can be named {name}; nothing was withdrawn")
+    }
+
+    expect run_command(`withdraw --ahead ix '\x2ea.html'`)
+      == refusal("no page can be named .a.html; nothing was withdrawn")
+    expect read_file_bytes("ix/manifest") == manifest and read_file("ix/000002.segment") is none
+    expect run_command("withdraw --ahead typo plan.html")
+      == refusal("there's no index in typo; make one with build")
+  })
+}
+
+const path_pieces: List<Text> = ["a", "ก", "/", ".", ".htm", "l", ".TxT", " "]
+
+type PathPiece = Size where it < path_pieces.size
+
+test "a name can be withdrawn ahead of time just if a page could have it" (
+  pieces: List<PathPiece>,
+  ending: PathPiece,
+) with scenarios {
+  name = (pieces.first_items(5) + [ending]).map(n => copy path_pieces[n]).join("")
+  is_possible = name.split('/').all(part => not part.is_empty() and not part.starts_with("."))
+    and [".html", ".htm", ".txt"].any(end => name.lower_ascii().ends_with(end))
+  with_index(() => {
+    expect run_command("withdraw --ahead ix '{name}'").exit_code == if is_possible { 0 } else { 2 }
+    if not is_possible { return }
+    write_file("site/{name}", "ลับ")
+    expect run_command("update ix site").stdout == "indexed 0 pages\n"
+    expect run_command("restore ix '{name}'").exit_code == 0
+    expect run_command("update ix site").stdout == "indexed 1 page\n"
   })
 }
 
@@ -274,6 +347,47 @@ test "a name that's printed is safe to show, and withdraws or restores just its 
     expect run_command(shlex.join(["restore", "ix", printed])).exit_code == 0
     expect run_command("update ix site").stdout == "indexed 1 page\n"
     expect found("ลับหนึ่ง") == [printed]
+  })
+}
+
+test "scripts stay hidden, UTF-16 is reported, and an embargoed page stays out" with scenarios {
+  files = [
+    ("site/icon.html", `<svg><script>for(i=0;i<n;i++){}</script></svg><p>ภาพน้ำท่วม`),
+    (
+      "site/menu.html",
+      `<div><svg><path d="M0"/></div><script>var s="<p>น้ำท่วมลับ</p>";</script><p>ข่าวน้ำท่วม`,
+    ),
+    ("site/old.txt", "\u{19}\u{e}I\u{e}3\u{e}\u{17}\u{e}H\u{e}'\u{e}!\u{e}"),
+    ("site/rain.txt", "ฝนตกน้ำท่วม\n"),
+  ]
+
+  scenarios.run(main, autostart: false, files: files.map(x => (x.0, x.1.bytes)), () => {
+    built = run_command("build ix site")
+    expect built.exit_code == 3 and built.stdout == "indexed 3 pages\n"
+    expect built.stderr.contains("old.txt")
+    drawn = "icon.html (1 match)\n  ภาพ[น้ำท่วม]\nmenu.html (1 match)\n  ข่าว[น้ำท่วม]\n"
+    expect run_command("search ix น้ำท่วม")
+      == CommandResult { stdout: "{drawn}rain.txt (1 match)\n  ฝนตก[น้ำท่วม]\n" }
+
+    expect run_command("withdraw ix news/plan.html") == refusal(
+      "the index has no page news/plan.html; nothing was withdrawn; "
+        + "use --ahead to withdraw it anyway"
+    )
+    expect run_command("withdraw --ahead ix menu.html ./rain.txt")
+      == refusal("no page can be named ./rain.txt; nothing was withdrawn")
+    expect run_command("withdraw --ahead ix news/plan.html old.txt rain.txt news/plan.html")
+      == CommandResult {
+        stdout: "withdrew 3 pages\n",
+        stderr: not_in_index("news/plan.html") + not_in_index("old.txt"),
+      }
+
+    write_file("site/news/plan.html", "<p>แผนรับน้ำท่วม")
+    write_file("site/news/today.txt", "น้ำท่วมลดแล้ว\n")
+    expect run_command("update ix site") == CommandResult { stdout: "indexed 1 page\n" }
+    expect run_command("search ix น้ำท่วม")
+      == CommandResult { stdout: "{drawn}news/today.txt (1 match)\n  [น้ำท่วม]ลดแล้ว\n" }
+    expect run_command("restore ix news/plan.html")
+      == CommandResult { stdout: "restored 1 page, for the next update to index\n" }
   })
 }
 
@@ -329,6 +443,7 @@ table Change   | arguments: Str {
   build        | "build ix site"
   update       | "update ix site"
   withdraw     | "withdraw ix news/rain.txt"
+  ahead        | "withdraw --ahead ix new.txt"
   restore      | "restore ix index.html"
   merge        | "merge ix"
   merge_extras | "merge ix --extras"

@@ -21,6 +21,11 @@ pub fn list_pages(site: Path, withdrawn: Set<Text>) -> List<PageFile> {
   })
 }
 
+// Whether a site could have a page of this name.
+pub fn is_page_name(name: Str) -> Bool {
+  not name.split('/').has("") and not is_hidden(name) and extract.format_of(name) is not none
+}
+
 fn is_hidden(name: Str) -> Bool { name.starts_with(".") or name.contains("/.") }
 
 // Returns none if the file's encoding is unknown.

@@ -4,7 +4,8 @@
 None.
 
 ## Rules that must always hold
-1. A search finds exactly the matches that a plain scan on the same group boundaries would find.
+1. A search without `--loose` finds exactly the matches that a plain scan on the same group
+   boundaries would find.
 2. Only the newest copy of a page is searched.
 3. A page that I withdraw, ahead of time or not, is never found until I restore it, whatever is
    built, updated or merged.
@@ -14,6 +15,10 @@ None.
 7. A damaged index is reported, and never gives me a wrong answer.
 8. A script or a style that a browser hides isn't searched, and the visible text after it is.
 9. A withdrawal that's refused changes nothing.
+10. A loose search finds exactly what a plain scan of the rewritten pages would, so two spellings
+    that are rewritten alike give the same output. Rules 2 to 9 hold for it too.
+11. An excerpt is always the page's own text, with brackets around just what matched.
+12. A loose search never gives part of the answer, even on an index that an older program made.
 
 ## Other rules
 - A page's text is its title and what's between its tags. Attributes, comments, scripts, styles,
@@ -24,8 +29,20 @@ None.
 - The edge of a paragraph, a cell or another block counts as a space, and inline markup doesn't.
 - In pages and phrases alike, a run of spaces or control characters is one space, none counts at
   either end, and invisible characters such as the zero-width space are dropped.
-- Spellings that only look alike don't match: `covid` doesn't find `COVID`, and `สำนัก` doesn't find
-  `สํานัก` (typed with ◌ํ and า).
+- Without `--loose`, spellings that only look alike don't match: `covid` doesn't find `COVID`, and
+  `สำนัก` doesn't find `สํานัก` (typed with ◌ํ and า).
+- With `--loose`, the phrase and each page's text are compared as if rewritten once by these steps,
+  in order. Nothing else is forgiven, and page names are never rewritten.
+  1. A to Z become a to z, and ๐ to ๙ become 0 to 9.
+  2. A space is dropped, unless it's between two digits, is between two of the letters a to z, or
+     has a mark attached. Only the characters on each side count, so one after a mark is dropped.
+  3. เ twice becomes แ, pairing from the left.
+  4. ◌ํ, then any tone marks, then า, become those tone marks and ำ.
+  5. Within a group, the order of the attached marks doesn't matter, and a repeated one counts once.
+- Each place where the phrase starts in the rewritten text is one loose match. Its bracket covers
+  the page's own groups from its first to its last, with any dropped spaces between them.
+- `--loose` is refused, with exit code 2, while the index has any file from before there was such
+  a search. A build replaces those files, and so does a merge that takes them all in.
 - The attached vowels are those above or below a letter, and ำ. Those that stand beside a letter
   (เ แ โ ใ ไ ะ า) are groups of their own, so `กา` is found in `เกาะ`.
 - The combining marks of other scripts are attached too. A mark after a space joins the space.
@@ -33,7 +50,7 @@ None.
 - Pages with as many matches as each other are printed in the order of their names.
 - In a page's name, a backslash, a control character and a byte that isn't UTF-8 are printed as
   `\xHH`. `withdraw` and `restore` read `\xHH` as that byte, and anything else as itself.
-- An excerpt has up to 24 groups on each side of its first match.
+- An excerpt has up to 24 of the page's own groups on each side of its first match, spaces included.
 - Links inside the site, and files and folders whose names start with a dot, aren't indexed.
 - A file whose bytes are all below 0x80 is left out if one of them is 0x0E, as in Thai that's in
   UTF-16 with no byte order mark.
@@ -41,7 +58,8 @@ None.
   byte order mark or, in HTML, a charset that's declared anywhere in it. Encodings are never guessed.
 - A page whose encoding can't be read is left out, and its old copy is no longer searched. A file
   or folder that can't be read at all fails the command, which then changes nothing.
-- An update compares titles and text, not dates, and writes no file if nothing has changed.
+- An update compares titles and text as they're spelled, not dates, and writes no file if nothing
+  has changed.
 - A deleted page comes back when its file does. A withdrawal goes by name, so it doesn't follow a
   file that's renamed.
 - A withdrawn page stays out even if its file changes. Builds and updates pass over that file with

@@ -2,8 +2,11 @@
 // to it, so น้ำแข็ง has the four groups น้ำ, แ, ข็ and ง.
 import unicode
 
+// The groups of a text from number `start` up to `end`.
+pub data Span { start: Size, end: Size }
+
 // Whether a character belongs to the group before it.
-fn is_attached(c: Char) -> Bool {
+pub fn is_attached(c: Char) -> Bool {
   match c {
     '\u{0e31}' | '\u{0e34}'..='\u{0e3a}' => true  // the vowels above and below a letter
     '\u{0e47}'..='\u{0e4e}' => true  // the tone marks, and the other signs above a letter

@@ -2,7 +2,7 @@
 part proofs/search
 
 import ./excerpts
-import ./groups
+import ./groups { Span }
 import ./index as indexes { Index }
 import ./page_names
 import ./phrase as phrases
@@ -154,7 +154,8 @@ pub fn Hit.describe(self, index: Index, phrase: Str, max_excerpts: Size) -> Text
   segment = index.segments[@location.segment]
   page = segment.read_page(@location.page)
   length = groups.pairs(phrase).size
-  shown = excerpts.around(page.text, @starts, length, max_excerpts) else fail segment.damaged()
+  matches = @starts.map(start => Span { start, end: start + length })
+  shown = excerpts.around(page.text, matches, max_excerpts) else fail segment.damaged()
 
   var lines = "{page_names.printed(@name)} ({@starts.size.with_noun("match", "matches")})"
   if not page.title.is_empty() { lines.add(" {page.title}") }

@@ -1,5 +1,7 @@
 // Rewrites text so that all the spellings that a loose search forgives become the same. An index
 // has lists of the rewritten text, so a change to these rules leaves it missing matches.
+part loose_steps
+
 import ./groups { Span, is_attached }
 
 const nikhahit = '\u{0e4d}'  // the circle of sara am
@@ -9,18 +11,26 @@ const sara_am = '\u{0e33}'
 pub data Rewritten { text: Text, sources: List<Span> }
 
 pub fn rewrite(original: Str) -> Rewritten {
+  claim result.text == rewritten(original)
+
   (chars, sources) = respell(original.char_list().map(fold))
   Rewritten { text: sort_marks(chars), sources }
 }
 
 fn fold(c: Char) -> Char {
+  claim result == folded_char(c)
+
   if c is '๐'..='๙' { Char(u8(Int(c) - 0x0e50 + 0x30)) } else { c.lower_ascii() }
 }
 
 // Drops spaces, and joins the vowels that were typed in two parts. Also returns the sources.
 fn respell(typed: [Char]) -> (List<Char>, List<Span>) {
+  claim result.0 == with_sara_am(with_sara_ae(without_spaces(typed, typed.size)))
+
   var chars = List<Char>(), sources = List<Span>(), groups_read: Size = 0
   for at, c in typed {
+    invariant chars == with_sara_am(with_sara_ae(without_spaces(typed, at)))
+
     if at == 0 or not is_attached(c) { groups_read += 1 }
     if c == ' ' and not keeps_space(typed, at) { continue }
 
@@ -58,8 +68,13 @@ fn find_nikhahit(chars: [Char]) -> Int? {
 
 // Returns the text with each group's marks in one order, and none of them twice.
 fn sort_marks(chars: [Char]) -> Text {
+  claim result == encoded(with_sorted_marks(chars))
+
   var text = "", marks = List<Char>()
-  for c in chars {
+  for at, c in chars {
+    invariant marks == chars[start_of_marks(chars[..at])..at]
+    invariant text + encoded(marks.sorted().deduped()) == encoded(with_sorted_marks(chars[..at]))
+
     if is_attached(c) {
       marks.push(c)
     } else {
@@ -73,6 +88,8 @@ fn sort_marks(chars: [Char]) -> Text {
 }
 
 fn move_marks(edit marks: List<Char>, edit text: Text) {
+  claim marks.is_empty() and text == old text + encoded((old marks).sorted().deduped())
+
   marks.sort()
   marks.dedup()
   for mark in marks { text.push_char(mark) }

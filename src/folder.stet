@@ -5,10 +5,11 @@ import crc
 import io
 import ./chunks { Access, Chunk }
 import ./index { Index }
+import ./loose { Spelling }
 import ./segment { Segment }
 
 // A manifest is this line, the checksum of the rest, and then a Manifest. Change the number if text
-// is to be split or tidied in another way, since an old index would then miss matches.
+// is to be split, tidied or rewritten in another way, since an old index would then miss matches.
 const signature = "thaisearch index 1\n"
 
 data SegmentFile { number: Size, root: Chunk }
@@ -70,19 +71,23 @@ fn save_manifest(folder: Path, manifest: Manifest) {
   io.save(manifest_path(folder), concat([signature, crc.crc32c(0, body).le_bytes(), body]))
 }
 
-fn open_listed(folder: Path, manifest: Manifest, access: Access) -> Index {
+fn open_listed(folder: Path, manifest: Manifest, access: Access, spelling: Spelling) -> Index {
   segments = manifest.files.map(file => {
-    Segment.open(segment_path(folder, file.number), file.root, access)
+    Segment.open(segment_path(folder, file.number), file.root, access, spelling)
   })
 
   Index.of(segments, manifest.withdrawn)
 }
 
 // This takes no lock, so that a search never waits for a build.
-pub fn open_index(folder: Path) -> Index {
+pub fn open_index(folder: Path, spelling: Spelling = :exact) -> Index {
+  claim if succeeds {
+    every segment in result.segments { segment.spelling == spelling }
+  }
+
   loop {
     manifest = read_manifest(folder) else fail NoIndex { folder: "{folder}" }
-    return open_listed(folder, manifest, :held) catch e {
+    return open_listed(folder, manifest, :held, spelling) catch e {
       // Another command may have just replaced the files, and removed the ones that we wanted.
       if read_manifest(folder) != manifest { continue }
       fail e
@@ -141,7 +146,9 @@ fn Editor.recover(folder: Path, take lock: io.Lock, take manifest: Manifest) -> 
 
 // The lock keeps the files in place, so they needn't be held. But a command that adds one holds
 // them, as a search does, so that it fails before the index has more than a search could open.
-pub fn Editor.open_index(self, access: Access) -> Index { open_listed(@folder, @manifest, access) }
+pub fn Editor.open_index(self, access: Access) -> Index {
+  open_listed(@folder, @manifest, access, :exact)
+}
 
 // Keeps the oldest `kept` segments, and replaces any others with a new one that `fill` writes.
 pub fn Editor.commit<E>(take self, kept: Size, fill: fn(edit segment.Writer) fails E | io.Error) {

@@ -1,11 +1,21 @@
 // Rewrites text so that all the spellings that a loose search forgives become the same. An index
-// has lists of the rewritten text, so a change to these rules leaves it missing matches.
+// has lists of the rewritten text, so a change to the steps needs a new `folder.signature`.
 part loose_steps
 
 import ./groups { Span, is_attached }
 
 const nikhahit = '\u{0e4d}'  // the circle of sara am
 const sara_am = '\u{0e33}'
+
+// Whether a search compares text as it was typed, or as it's rewritten.
+pub type Spelling = exact | loose
+
+pub spec fn spelled(text: Str, spelling: Spelling) -> [u8] {
+  match spelling {
+    :exact => text.bytes
+    :loose => rewritten(text)
+  }
+}
 
 // `sources` has, for each group of the rewritten text, the original's groups that it was made from.
 pub data Rewritten { text: Text, sources: List<Span> }
@@ -15,6 +25,13 @@ pub fn rewrite(original: Str) -> Rewritten {
 
   (chars, sources) = respell(original.char_list().map(fold))
   Rewritten { text: sort_marks(chars), sources }
+}
+
+// Returns the original's groups that each run of rewritten groups came from, or none if a run isn't
+// inside the text.
+pub fn Rewritten.sources_of(self, runs: [Span]) -> List<Span>? {
+  if runs.any(run => run.end > @sources.size) { return none }
+  runs.map(run => Span { start: @sources[run.start].start, end: @sources[run.end - 1].end })
 }
 
 fn fold(c: Char) -> Char {

@@ -7,6 +7,7 @@ import ./chunks
 import ./edits
 import ./extract
 import ./folder
+import ./loose { Spelling }
 import ./page_names { from_typed, printed }
 import ./phrase as phrases
 import ./search
@@ -36,6 +37,7 @@ data MergeOptions {
 }
 
 data SearchOptions {
+  loose: Bool,         // also find other ways of typing the phrase
   limit: Limit?,       // print only the N pages with the most matches
   excerpts: Size = 3,  // print at most N excerpts of each page
 }
@@ -132,12 +134,14 @@ fn run_status(index_folder: Path) -> u8 {
   0
 }
 
-fn read_phrase(typed: Str) -> Text {
+fn read_phrase(typed: Str, spelling: Spelling) -> Text {
+  claim if succeeds { result == loose.spelled(extract.tidy(typed), spelling) }
+
   // A terminal that's set to TIS-620 sends bytes that tidying would take for spaces.
   if system.raw_name_bytes(typed).utf8() is none { fail BadPhrase.not_utf8 }
   phrase = extract.tidy(typed)
   if phrase.is_empty() { fail BadPhrase.empty }
-  phrase
+  if spelling is :loose { loose.rewrite(phrase).text } else { phrase }
 }
 
 fn run_search(index_folder: Path, typed: Str, options: SearchOptions) -> u8 {
@@ -148,8 +152,16 @@ fn run_search(index_folder: Path, typed: Str, options: SearchOptions) -> u8 {
 
   claim if options.limit is some(limit) { Segment.read_page.calls.size <= limit }
 
-  phrase = read_phrase(typed)
-  index = folder.open_index(index_folder)
+  // The phrase and every file are in the spelling that was asked for.
+  claim before search.find_pages(index, phrase) {
+    asked = if options.loose { Spelling.loose } else { Spelling.exact }
+    phrase == loose.spelled(extract.tidy(typed), asked)
+      and every segment in index.segments { segment.spelling == asked }
+  }
+
+  spelling: Spelling = if options.loose { :loose } else { :exact }
+  phrase = read_phrase(typed, spelling)
+  index = folder.open_index(index_folder, spelling)
   hits = search.find_pages(index, phrase)
   shown = hits.first_items(options.limit else hits.size)
   for hit in shown { Console.print(hit.describe(index, phrase, options.excerpts)) }
@@ -170,6 +182,7 @@ fn main() -> u8 {
       io.Error(error) if error.reason is :too_many => "{error.unquoted()}; merge the index"
       io.Error(error) => error.unquoted()
       chunks.Damaged(damaged) => "{damaged.file} is damaged; build the index again"
+      segment.NoLooseLists(older) => "{older.file} is too old for --loose; build the index again"
       folder.DamagedManifest(damaged) => "{damaged.file} is lost, damaged or another program's; "
         + "build in a new folder, and repeat any withdrawals"
       folder.NoIndex(missing) => "there's no index in {missing.folder}; make one with build"

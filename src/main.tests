@@ -391,6 +391,54 @@ test "scripts stay hidden, UTF-16 is reported, and an embargoed page stays out" 
   })
 }
 
+test "a loose search finds a phrase however it was typed, and shows it as it was" with scenarios {
+  files = [
+    ("site/a.txt", "ประกาศสำนักงานน้ำแห่งชาติ ฉบับที่ ๑"),
+    (
+      "site/b.html",
+      "<title>สํานักงานนํ้าเเห่งชาติ</title><p>ตามท่ีคณะรัฐมนตรีมีมติ เเละมอบหมายให้ สํานักงานนํ้าเเห่งชาติ ดําเนินการต่าง ๆ ตามเเผนงานประจำปีงบประมาณ",
+    ),
+    ("site/c.txt", "ติดต่อ สำนักงาน นำ้\nแห่่งชาติ ได้ทุกวัน"),
+    ("site/d.txt", "สำนักงานนำแห่งชาติ ขายเเกงบนเกาะ"),
+    ("site/dust.html", "<p>ฝุ่น PM ๒.๕ ปี ๒๕๗๐ และ Pm2.5 ปี2570</p>"),
+    ("site/table.html", "<table><tr><td>PM2.5 ปี<td>25<td>70</table><p>P M 2.5 ปี 2570"),
+  ]
+
+  scenarios.run(main, autostart: false, files: files.map(x => (x.0, x.1.bytes)), () => {
+    expect run_command("build ix site") == CommandResult { stdout: "indexed 6 pages\n" }
+    expect run_command("search --loose ix สำนักงานน้ำแห่งชาติ") == CommandResult {
+      stdout: "b.html (2 matches) สํานักงานนํ้าเเห่งชาติ\n"
+        + "  [สํานักงานนํ้าเเห่งชาติ] ตามท่ีคณะรัฐมนตรีมีมติ เเละมอ…\n"
+        + "  …รัฐมนตรีมีมติ เเละมอบหมายให้ [สํานักงานนํ้าเเห่งชาติ] ดําเนินการต่าง ๆ ตามเเผนงา…\n"
+        + "a.txt (1 match)\n"
+        + "  ประกาศ[สำนักงานน้ำแห่งชาติ] ฉบับที่ ๑\n"
+        + "c.txt (1 match)\n"
+        + "  ติดต่อ [สำนักงาน นำ้ แห่่งชาติ] ได้ทุกวัน\n",
+    }
+
+    expect run_command("search ix สำนักงานน้ำแห่งชาติ")
+      == CommandResult { stdout: "a.txt (1 match)\n" + "  ประกาศ[สำนักงานน้ำแห่งชาติ] ฉบับที่ ๑\n" }
+
+    expect run_command("search --loose ix 'pm 2.5 ปี 2570'") == CommandResult {
+      stdout: "dust.html (2 matches)\n" + "  ฝุ่น [PM ๒.๕ ปี ๒๕๗๐] และ [Pm2.5 ปี2570]\n",
+    }
+
+    expect run_command("search --loose ix เก")
+      == CommandResult { stdout: "d.txt (1 match)\n" + "  สำนักงานนำแห่งชาติ ขายเเกงบน[เก]าะ\n" }
+
+    expect run_command("withdraw ix a.txt") == CommandResult { stdout: "withdrew 1 page\n" }
+    write_file("site/c.txt", "ติดต่อ สำนักงานน้ำแห่งชาติ ได้ทุกวัน")
+    expect run_command("update ix site") == CommandResult { stdout: "indexed 1 page\n" }
+    expect run_command("search --loose ix สํานักงานนํ้าเเห่งชาติ --limit 2 --excerpts 1")
+      == CommandResult {
+        stdout: "b.html (2 matches) สํานักงานนํ้าเเห่งชาติ\n"
+          + "  [สํานักงานนํ้าเเห่งชาติ] ตามท่ีคณะรัฐมนตรีมีมติ เเละมอ…\n"
+          + "c.txt (1 match)\n"
+          + "  ติดต่อ [สำนักงานน้ำแห่งชาติ] ได้ทุกวัน\n",
+      }
+  })
+}
+
 // Leaves ix with a main file and two extra ones, which replace one page and withdraw another.
 fn add_extras() {
   write_file("site/forest.htm", "ป่าต้นน้ำ")
@@ -512,7 +560,15 @@ test "with any byte of a segment damaged, a command is refused or does what it a
     expect run_command("build ix site").exit_code == 0
     sound = read_file_bytes("ix/000001.segment") else panic("there's no segment")
     refused = refusal("ix/000001.segment is damaged; build the index again")
-    commands = ["search ix ก", "search ix าก", "update ix site", "status ix"]
+    commands = [
+      "search ix ก",
+      "search ix าก",
+      "search --loose ix ก",
+      "search --loose ix าก",
+      "update ix site",
+      "status ix",
+    ]
+
     outcomes = commands.map(command => run_command(command))
     for at in 0..sound.size {
       var damaged = copy sound, is_noticed = false

@@ -4,6 +4,7 @@ part proofs/search
 import ./excerpts
 import ./groups { Span }
 import ./index as indexes { Index }
+import ./loose
 import ./page_names
 import ./phrase as phrases
 import ./plain_scan
@@ -14,9 +15,11 @@ import ./versions { Location }
 // A page that has the phrase. `starts` has the number of the group at which each match starts.
 pub data Hit { name: Text, location: Location, starts: List<Size> }
 
-// Whether a plain scan of this copy of a page finds the phrase at group `at`.
+// Whether a plain scan of this copy of a page, in the spelling that's searched, finds the phrase at
+// group `at`.
 spec fn is_match(all: [Contents], location: Location, phrase: [u8], at: Int) -> Bool {
-  indexes.page_in(all, location) is some(page) and plain_scan.is_match(page.text, phrase, at)
+  indexes.page_in(all, location) is some(page)
+    and plain_scan.is_match(loose.spelled(page.text, all[location.segment].spelling), phrase, at)
 }
 
 // Whether the hit has each of its page's matches once, in order, and nothing else.
@@ -30,7 +33,8 @@ spec fn has_hit(hits: [Hit], name: Str) -> Bool {
   any hit in hits { hit.name == name }
 }
 
-// Returns the pages with the most matches first, and otherwise by name.
+// Returns the pages with the most matches first, and otherwise by name. The phrase has to be in the
+// spelling that the index was opened for, and each hit's starts count groups in that spelling.
 pub fn find_pages(index: Index, phrase: Str) -> List<Hit> {
   claim if succeeds {
     every hit in result { versions.current(index.catalogs, hit.name) == hit.location }
@@ -154,7 +158,12 @@ pub fn Hit.describe(self, index: Index, phrase: Str, max_excerpts: Size) -> Text
   segment = index.segments[@location.segment]
   page = segment.read_page(@location.page)
   length = groups.pairs(phrase).size
-  matches = @starts.map(start => Span { start, end: start + length })
+  runs = @starts.map(start => Span { start, end: start + length })
+  matches = match segment.spelling {
+    :exact => runs
+    :loose => loose.rewrite(page.text).sources_of(runs) else fail segment.damaged()
+  }
+
   shown = excerpts.around(page.text, matches, max_excerpts) else fail segment.damaged()
 
   var lines = "{page_names.printed(@name)} ({@starts.size.with_noun("match", "matches")})"

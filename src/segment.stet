@@ -1,17 +1,20 @@
 // A segment is one index file, which never changes once it's written. Its chunks are, in order:
 //
-//   the pages       each with its title and text, for excerpts and merges
-//   the lists       for each pair of groups, the blocks of its positions and then its skip table
-//   the dictionary  the pairs in sorted order, in sections, with where their skip tables are
-//   the directory   the names of its pages and of those that are gone, and the first pair of each
-//                   section. This is the root
+//   the pages            each with its title and text, for excerpts and merges
+//   the lists            for each pair of groups, the blocks of its positions and then its skip table
+//   the dictionary       the pairs in sorted order, in sections, with where their skip tables are
+//   the loose lists      and their dictionary, which are the same for the pages' rewritten text
+//   the loose directory  where each rewritten page starts, and the first pair of each loose section
+//   the directory        the names of its pages and of those that are gone, the first pair of each
+//                        section, and where the loose directory is. This is the root
 //
-// Positions count groups, and run on from one page to the next.
+// Positions count groups, and run on from one page to the next. Each spelling counts its own.
 part segment_layout, proofs/segment
 
 import bytes { Bytes }
 import ./chunks { Chunk }
 import ./groups
+import ./loose { Spelling, spelled }
 import ./plain_scan
 import ./postings
 
@@ -31,25 +34,62 @@ pub data ListEntry { pair: Text, count: Size, skip_table: Chunk }
 
 data Section { lists: List<ListEntry> }
 data SectionEntry { first_pair: Text, section: Chunk }
-data Directory { pages: List<PageEntry>, gone: List<Text>, sections: List<SectionEntry> }
+data LooseDirectory { starts: List<Size>, sections: List<SectionEntry> }
+
+data Directory {
+  pages: List<PageEntry>,
+  gone: List<Text>,
+  sections: List<SectionEntry>,
+  loose: Chunk?,  // none in a file from before there was a loose search
+}
+
+// A segment that has no loose lists was opened for a loose search.
+pub data NoLooseLists { file: Text }
 
 Page is Bytes { is_saved = true }
 SkipTable is Bytes { is_saved = true }
 Section is Bytes { is_saved = true }
+LooseDirectory is Bytes { is_saved = true }
 Directory is Bytes { is_saved = true }
 
-// `added` has the pages so far, and `pairs` the pair at each of their positions.
+// The lists of one spelling, as they're built. `pairs` has the pair at each position so far.
+type Lists {
+  by_pair: Map<Text, postings.Writer> = Map(),
+  position: Size = 0,
+  pairs: ProofOnly<List<Text>> = proof_only([]),
+}
+  claim @position == @pairs.size and are_lists_of(@by_pair, @pairs)
+
+fn Lists.add_text(edit self, text: Str) {
+  claim (old @pairs).is_prefix_of(@pairs) and @position == old @position + groups.count(text)
+  claim plain_scan.has_text(@pairs, old @position, text)
+
+  spec start = @position
+  for n, pair in groups.pairs(text) {
+    invariant @position == @pairs.size and @pairs.size == start + n
+    invariant every k in 0..n { @pairs[start + k] == groups.pair(text, k) }
+
+    spec before = @by_pair
+    @by_pair.get_or_insert_by(pair, () => postings.Writer.new()).add(@position)
+    @position += 1
+    proof lists_grow(before, @by_pair, @pairs, pair)
+    @pairs = proof_only(@pairs + [pair])
+  }
+}
+
+// `added` has the pages so far.
 pub type Writer {
   file: chunks.Writer,
   pub readonly pages: List<PageEntry> = [],
   pub readonly gone: List<Text> = [],
-  lists: Map<Text, postings.Writer> = Map(),
-  position: Size = 0,
+  exact_lists: Lists = Lists {},
+  loose_lists: Lists = Lists {},
+  loose_starts: List<Size> = [],
   pub readonly added: ProofOnly<List<Page>> = proof_only([]),
-  pairs: ProofOnly<List<Text>> = proof_only([]),
 }
-  claim @position == @pairs.size and is_laid_out(@pages, @added, @pairs)
-  claim are_lists_of(@lists, @pairs)
+  claim is_laid_out(@pages, @added, @exact_lists.pairs, :exact)
+  claim @loose_starts.size == @pages.size
+    and is_laid_out(moved(@pages, @loose_starts), @added, @loose_lists.pairs, :loose)
   claim every file: List<u8> {
     if @file.leads_to(file) { are_stored(file, @pages, @added) }
   }
@@ -79,19 +119,12 @@ pub fn Writer.add_page(edit self, name: Str, page: Page) {
 
   claim (old @pages).is_prefix_of(@pages) and @gone == old @gone
 
-  @pages.push(PageEntry { name, start: @position, page: @file.put(bytes.encode(page)) })
-  spec entry = @pages[@pages.size - 1]
+  stored = @file.put(bytes.encode(page))
+  @pages.push(PageEntry { name, start: @exact_lists.position, page: stored })
+  @exact_lists.add_text(page.text)
+  @loose_starts.push(@loose_lists.position)
+  @loose_lists.add_text(loose.rewrite(page.text).text)
   @added = proof_only(@added + [page])
-  for n, pair in groups.pairs(page.text) {
-    invariant @position == @pairs.size and @pairs.size == entry.start + n
-    invariant every k in 0..n { @pairs[entry.start + k] == groups.pair(page.text, k) }
-
-    spec before = @lists
-    @lists.get_or_insert_by(pair, () => postings.Writer.new()).add(@position)
-    @position += 1
-    proof lists_grow(before, @lists, @pairs, pair)
-    @pairs = proof_only(@pairs + [pair])
-  }
 }
 
 // Hides the copies of this page that are in older segments.
@@ -103,26 +136,32 @@ pub fn Writer.mark_gone(edit self, name: Str) {
 
 // Writes the rest of the file, and returns its root, which is needed to open it.
 pub fn Writer.finish(take self) -> Chunk {
-  // The file is a sound segment of the pages that were added.
+  // The file is a sound segment of the pages that were added, in both spellings.
   claim if succeeds {
     any chunks.Writer.finish(done) returned _ {
-      every whole: List<u8> {
-        if done.leads_to(whole) { (old self).is_saved_in(whole, result) }
+      every whole: List<u8>, spelling: Spelling {
+        if done.leads_to(whole) { (old self).is_saved_in(whole, result, spelling) }
       }
     }
   }
 
   spec writer = self
-  Writer { file: unfinished, pages, gone, lists, .. } = take self
+  Writer { file: unfinished, pages, gone, exact_lists, loose_lists, loose_starts, .. } = take self
   var file = unfinished
-  entries = put_lists(edit file, lists)
+  entries = put_lists(edit file, exact_lists.by_pair)
   sections = put_dictionary(edit file, entries)
-  directory = Directory { pages, gone, sections }
+  loose_entries = put_lists(edit file, loose_lists.by_pair)
+  loose_sections = put_dictionary(edit file, loose_entries)
+  loose_directory = LooseDirectory { starts: loose_starts, sections: loose_sections }
+  directory = Directory { pages, gone, sections, loose: file.put(bytes.encode(loose_directory)) }
   root = file.put(bytes.encode(directory))
   prove every whole: List<u8> {
-    if file.leads_to(whole) { writer.is_saved_in(whole, root) }
+    if file.leads_to(whole) {
+      writer.is_saved_in(whole, root, :exact) and writer.is_saved_in(whole, root, :loose)
+    }
   } by {
-    segment_is_saved(writer, whole, entries, directory, root)
+    exact_is_saved(writer, whole, entries, directory, root)
+    loose_is_saved(writer, whole, loose_entries, loose_directory, directory, root)
   }
 
   file.finish()
@@ -206,14 +245,22 @@ fn put_dictionary(edit file: chunks.Writer, entries: [ListEntry]) -> List<Sectio
 }
 
 // An open segment. Only its directory is in memory, and the rest is read when it's asked for.
+// Its pages' starts and its lists are those of one spelling.
 pub type Segment {
   file: chunks.Reader,
+  pub readonly spelling: Spelling,
   pub readonly pages: List<PageEntry>,
   pub readonly gone: List<Text>,
   sections: List<SectionEntry>,
 }
 
-pub fn Segment.open(path: Path, root: Chunk, access: chunks.Access = :held) -> Segment {
+pub fn Segment.open(
+  path: Path,
+  root: Chunk,
+  access: chunks.Access = :held,
+  spelling: Spelling = :exact,
+) -> Segment {
+  claim if succeeds { result.spelling == spelling }
   claim every contents: Contents, entries: List<PageEntry>, hidden: List<Text> {
     if succeeds and result.is_read_from(contents) and is_segment(contents, root, entries, hidden) {
       result.pages == entries and result.gone == hidden and result.holds(contents)
@@ -221,8 +268,13 @@ pub fn Segment.open(path: Path, root: Chunk, access: chunks.Access = :held) -> S
   }
 
   file = chunks.Reader.open(path, access)
-  Directory { pages, gone, sections } = file.decode<Directory>(root)
-  Segment { file, pages, gone, sections }
+  Directory { pages, gone, sections, loose: loose_root } = file.decode<Directory>(root)
+  if spelling is :exact { return Segment { file, spelling, pages, gone, sections } }
+
+  found = file.decode<LooseDirectory>(loose_root else fail NoLooseLists { file: path.display() })
+  if found.starts.size != pages.size { fail file.damaged() }
+  loose_pages = List.filled_by(pages.size, n => PageEntry { ..pages[n], start: found.starts[n] })
+  Segment { file, spelling, pages: loose_pages, gone, sections: found.sections }
 }
 
 pub fn Segment.damaged(self) -> chunks.Damaged { @file.damaged() }

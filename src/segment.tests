@@ -29,6 +29,16 @@ test "pages and lists read back" {
   expect segment.positions("!!").is_empty()
 }
 
+test "the loose lists have the rewritten text's positions, and lead to the pages as typed" {
+  segment = Segment.open("segment", write(["นํ้า เเดง", "", "แ ดง"]), spelling: :loose)
+  expect segment.pages.map(page => page.start) == [0, 4, 4]
+  expect segment.pages[2].name == "page 2"
+  expect segment.read_page(0) == Page { title: "title 0", text: "นํ้า เเดง" }
+  expect segment.positions("แด") == [1, 4]
+  expect segment.lists_starting(loose.rewrite("น้ำ").text).size == 1
+  expect segment.positions(each("เเ", "แ ", "งแ")).is_empty()
+}
+
 test "a group's lists are found across sections, and without those of a longer group" {
   others = List.filled_by(200, i => "{Char.of(u32(0x4e00 + i)) else panic("it's a character")}")
   text = others.map(other => "ก{other}ก่{other}").join("") + "กaก"
@@ -41,9 +51,11 @@ test "a group's lists are found across sections, and without those of a longer g
 }
 
 fn read_everything(root: Chunk) {
-  segment = Segment.open("segment", root)
-  _ = segment.read_page(0)
-  for pair in ["กา", "า"] { _ = segment.positions(pair) }
+  for spelling in Spelling.all {
+    segment = Segment.open("segment", root, spelling: spelling)
+    _ = segment.read_page(0)
+    for pair in ["กา", "า"] { _ = segment.positions(pair) }
+  }
 }
 
 test "damage to any byte is noticed, and so is a file that's cut short" {

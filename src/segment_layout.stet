@@ -2,9 +2,11 @@
 // one. This is only for claims, and none of it runs.
 part of segment
 
-// A segment's bytes, and what they stand for. `pairs` has the pair of groups at each position.
+// A segment's bytes, and what they stand for in one spelling. `pairs` has the pair of groups at
+// each position.
 pub spec data Contents {
   file: List<u8>,
+  spelling: Spelling,
   pages: List<Page>,
   pairs: List<Text>,
   dictionary: List<ListEntry>,
@@ -16,27 +18,51 @@ pub spec fn Segment.holds(self, contents: Contents) -> Bool {
 }
 
 spec fn Segment.is_read_from(self, contents: Contents) -> Bool {
-  contents.file.size <= Size.max_items() and @file.holds(contents.file)
+  contents.spelling == @spelling
+    and contents.file.size <= Size.max_items()
+    and @file.holds(contents.file)
 }
 
 // Whether a file that has these bytes and this root is a sound segment of what was added.
-spec fn Writer.is_saved_in(self, file: [u8], root: Chunk) -> Bool {
+spec fn Writer.is_saved_in(self, file: [u8], root: Chunk, spelling: Spelling) -> Bool {
+  pages = if spelling is :exact { @pages } else { moved(@pages, @loose_starts) }
   any contents: Contents {
-    contents.file == file and contents.pages == @added and is_segment(contents, root, @pages, @gone)
+    contents.file == file
+      and contents.spelling == spelling
+      and contents.pages == @added
+      and is_segment(contents, root, pages, @gone)
   }
 }
 
 spec fn is_segment(contents: Contents, root: Chunk, pages: [PageEntry], gone: [Text]) -> Bool {
   any saved: Directory {
     bytes.spells(root.bytes_in(contents.file), saved)
-      and saved.pages == pages
       and saved.gone == gone
+      and match contents.spelling {
+        :exact => saved.pages == pages and is_sound(contents, pages, saved.sections)
+        :loose => has_loose_lists(contents, saved, pages)
+      }
+  }
+}
+
+spec fn has_loose_lists(contents: Contents, directory: Directory, pages: [PageEntry]) -> Bool {
+  directory.loose is some(chunk) and any saved: LooseDirectory {
+    bytes.spells(chunk.bytes_in(contents.file), saved)
+      and moved(directory.pages, saved.starts) == pages
       and is_sound(contents, pages, saved.sections)
   }
 }
 
+// The same pages, at the positions that they have in another spelling.
+spec fn moved(pages: [PageEntry], starts: [Size]) -> [PageEntry] {
+  claim result.size == min(pages.size, starts.size)
+  claim every n, entry in result { entry == PageEntry { ..pages[n], start: starts[n] } }
+
+  range_list(0, min(pages.size, starts.size)).map(n => PageEntry { ..pages[n], start: starts[n] })
+}
+
 spec fn is_sound(contents: Contents, pages: [PageEntry], sections: [SectionEntry]) -> Bool {
-  is_laid_out(pages, contents.pages, contents.pairs)
+  is_laid_out(pages, contents.pages, contents.pairs, contents.spelling)
     and are_stored(contents.file, pages, contents.pages)
     and are_sections(contents.file, sections, contents.dictionary)
     and has_lists(contents)
@@ -63,10 +89,16 @@ pub spec fn has_list(lists: [ListEntry], pair: [u8]) -> Bool {
 }
 
 // The pages' pairs follow each other, with none between them.
-pub spec fn is_laid_out(entries: [PageEntry], pages: [Page], pairs: [Text]) -> Bool {
+pub spec fn is_laid_out(
+  entries: [PageEntry],
+  pages: [Page],
+  pairs: [Text],
+  spelling: Spelling,
+) -> Bool {
   entries.size == pages.size and start_of(entries, pairs, 0) == 0 and every n in 0..pages.size {
-    start_of(entries, pairs, n + 1) == entries[n].start + groups.count(pages[n].text)
-      and plain_scan.has_text(pairs, entries[n].start, pages[n].text)
+    text = spelled(pages[n].text, spelling)
+    start_of(entries, pairs, n + 1) == entries[n].start + groups.count(text)
+      and plain_scan.has_text(pairs, entries[n].start, text)
   }
 }
 

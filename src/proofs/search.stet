@@ -115,7 +115,7 @@ proof fn one_more_page(
 }
 
 proof fn pages_are_in_order(pages: [PageEntry], contents: Contents) {
-  require segments.is_laid_out(pages, contents.pages, contents.pairs)
+  require segments.is_laid_out(pages, contents.pages, contents.pairs, contents.spelling)
 
   claim are_in_order(pages)
 }
@@ -128,17 +128,17 @@ proof fn starts_are_a_scan(
   page: Int,
   at: Size,
 ) {
-  require segments.is_laid_out(pages, contents.pages, contents.pairs),
+  require segments.is_laid_out(pages, contents.pages, contents.pairs, contents.spelling),
     contents.pairs.size <= 1 << 56
   require phrases.are_matches(starts, contents.pairs, phrase),
     phrase.size > 0,
     0 <= page < pages.size
 
   spec position = pages[page].start + at
-  claim plain_scan.is_match(contents.pages[page].text, phrase, at)
+  spec text = loose.spelled(contents.pages[page].text, contents.spelling)
+  claim plain_scan.is_match(text, phrase, at)
     == (is_in_page(pages, page, position) and phrases.is_listed(starts, position))
 
-  text = contents.pages[page].text
   if at < groups.count(text) {
     plain_scan.pairs_match_as_a_scan(contents.pairs, pages[page].start, text, phrase, at)
   }
@@ -158,7 +158,7 @@ proof fn one_more_segment(
   spec pages = index.segments[number].pages
   spec contents = all[number]
 
-  require segments.is_laid_out(pages, contents.pages, contents.pairs),
+  require segments.is_laid_out(pages, contents.pages, contents.pairs, contents.spelling),
     contents.pairs.size <= 1 << 56
   require phrases.are_matches(starts, contents.pairs, phrase)
   require are_hits_before(hits, index, all, phrase, number),

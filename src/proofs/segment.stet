@@ -17,7 +17,22 @@ proof fn lists_grow(
   claim are_lists_of(after, pairs + [pair])
 }
 
-proof fn segment_is_saved(
+// Whether the sections lead to just these lists.
+spec fn are_saved(
+  lists: Lists,
+  file: [u8],
+  dictionary: [ListEntry],
+  sections: [SectionEntry],
+) -> Bool {
+  are_sections(file, sections, dictionary)
+    and is_sorted(dictionary)
+    and (every pair, _ in lists.by_pair { has_list(dictionary, pair) })
+    and every entry in dictionary {
+      lists.by_pair.get(entry.pair) is some(list) and is_list(file, entry, list.added)
+    }
+}
+
+proof fn exact_is_saved(
   writer: Writer,
   file: [u8],
   dictionary: [ListEntry],
@@ -26,18 +41,52 @@ proof fn segment_is_saved(
 ) {
   require directory.pages == writer.pages, directory.gone == writer.gone
   require bytes.spells(root.bytes_in(file), directory), are_stored(file, writer.pages, writer.added)
-  require are_sections(file, directory.sections, dictionary), is_sorted(dictionary)
-  require every pair, _ in writer.lists { has_list(dictionary, pair) }
-  require every entry in dictionary {
-    writer.lists.get(entry.pair) is some(list) and is_list(file, entry, list.added)
+  require are_saved(writer.exact_lists, file, dictionary, directory.sections)
+
+  claim writer.is_saved_in(file, root, :exact)
+
+  contents = Contents {
+    file,
+    spelling: :exact,
+    pages: writer.added,
+    pairs: writer.exact_lists.pairs,
+    dictionary,
   }
 
-  claim writer.is_saved_in(file, root)
-
-  contents = Contents { file, pages: writer.added, pairs: writer.pairs, dictionary }
   prove has_lists(contents)
   prove is_sound(contents, writer.pages, directory.sections)
   prove is_segment(contents, root, writer.pages, writer.gone)
+}
+
+proof fn loose_is_saved(
+  writer: Writer,
+  file: [u8],
+  dictionary: [ListEntry],
+  loose_directory: LooseDirectory,
+  directory: Directory,
+  root: Chunk,
+) {
+  require directory.pages == writer.pages, directory.gone == writer.gone
+  require bytes.spells(root.bytes_in(file), directory), are_stored(file, writer.pages, writer.added)
+  require directory.loose is some(chunk) and bytes.spells(chunk.bytes_in(file), loose_directory)
+  require loose_directory.starts == writer.loose_starts
+  require are_saved(writer.loose_lists, file, dictionary, loose_directory.sections)
+
+  claim writer.is_saved_in(file, root, :loose)
+
+  contents = Contents {
+    file,
+    spelling: :loose,
+    pages: writer.added,
+    pairs: writer.loose_lists.pairs,
+    dictionary,
+  }
+
+  pages = moved(writer.pages, writer.loose_starts)
+  prove has_lists(contents)
+  prove is_sound(contents, pages, loose_directory.sections)
+  prove has_loose_lists(contents, directory, pages)
+  prove is_segment(contents, root, pages, writer.gone)
 }
 
 proof fn none_start_after(contents: Contents, sections: [SectionEntry], n: Int, group: [u8]) {

@@ -12,6 +12,7 @@
 part segment_layout, proofs/segment
 
 import bytes { Bytes }
+import parallel
 import ./chunks { Chunk }
 import ./groups
 import ./loose { Spelling, spelled }
@@ -121,9 +122,12 @@ pub fn Writer.add_page(edit self, name: Str, page: Page) {
 
   stored = @file.put(bytes.encode(page))
   @pages.push(PageEntry { name, start: @exact_lists.position, page: stored })
-  @exact_lists.add_text(page.text)
   @loose_starts.push(@loose_lists.position)
-  @loose_lists.add_text(loose.rewrite(page.text).text)
+  _ = parallel.both_complete(
+    () => @exact_lists.add_text(page.text),
+    () => @loose_lists.add_text(loose.rewrite(page.text).text),
+  )
+
   @added = proof_only(@added + [page])
 }
 

@@ -3,6 +3,9 @@
 part of loose
 
 pub spec fn rewritten(original: Str) -> [u8] {
+  opaque  // The proofs of a search hold whatever the steps are.
+
+  if original.size > Size.max_items() { return [] }  // No text that a program holds is so long.
   folded = original.chars.remaining().map(c => folded_char(c))
   encoded(with_sorted_marks(with_sara_am(with_sara_ae(without_spaces(folded, folded.size)))))
 }
@@ -62,6 +65,7 @@ spec fn last_before_tones(chars: [Char]) -> Int? {
 spec fn with_sorted_marks(chars: [Char]) -> [Char] {
   decreases chars.size
 
+  if chars.size > Size.max_items() { return [] }
   start = start_of_marks(chars)
   marks = chars[start..].sorted().deduped()
   if start == 0 {

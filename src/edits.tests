@@ -2,7 +2,8 @@ import file_details
 import sim { always }
 import system { FakeDisk }
 import ./folder
-import ./model { Letter, spell }
+import ./loose
+import ./model { Key, Letter, spell, type_out }
 import ./search
 
 with Fs, Disk, FileInfo, FileControl = FakeDisk.new()
@@ -17,6 +18,7 @@ table Name | file: Str {
 type Step =
   | write(Name, List<Letter>)
   | publish(Name, List<Letter>)  // a write and then an update
+  | retype(Name, List<Key>)  // the same, with spellings that only a loose search forgives
   | retitle(Name)  // moves the page's text into its title or out of it, and then updates
   | delete(Name)
   | update
@@ -51,6 +53,7 @@ fn Model.write(edit self, name: Name, text: Str, is_title: Bool) {
 fn Model.apply(edit self, step: Step) {
   match step {
     :write(name, letters) | :publish(name, letters) => @write(name, spell(letters), false)
+    :retype(name, keys) => @write(name, type_out(keys), false)
     :retitle(name) => if @site.get(name.file) is some(page) {
       @write(name, page.text, is_title: page.title.is_empty())
     }
@@ -84,7 +87,7 @@ fn Model.apply(edit self, step: Step) {
     :merge(kept) => _ = merge("ix", kept)
   }
 
-  if step is :update | :publish(_, _) | :retitle(_) {
+  if step is :update | :publish(_, _) | :retype(_, _) | :retitle(_) {
     _ = update("ix", "site")
     @refresh()
   }
@@ -100,12 +103,24 @@ fn Model.check(self, phrases: [Text]) {
     expect index.read_page(index.locate(name) else panic("it's among the names")) == page
   }
 
+  loose_index = folder.open_index("ix", :loose)
+  rewritten = @searched.map((name, page) => (copy name, model.rewrite(page.text)))
   for phrase in phrases {
-    expected = @searched.map((name, page) => (copy name, model.scan(page.text, phrase)))
-    found =
-      search.find_pages(index, phrase).map(hit => (copy hit.name, hit.starts.map(at => Int(at))))
-    expect found.sorted() == expected.filter(((_, starts)) => not starts.is_empty()).sorted()
+    check_search(
+      index,
+      phrase,
+      @searched.map((name, page) => (copy name, model.scan(page.text, phrase))),
+    )
+    wanted = model.rewrite(phrase)
+    expected = rewritten.map(((name, text)) => (copy name, model.scan(text, wanted)))
+    check_search(loose_index, loose.rewrite(phrase).text, expected)
   }
+}
+
+fn check_search(index: Index, phrase: Str, expected: [(Text, List<Int>)]) {
+  found =
+    search.find_pages(index, phrase).map(hit => (copy hit.name, hit.starts.map(at => Int(at))))
+  expect found.sorted() == expected.filter(((_, starts)) => not starts.is_empty()).sorted()
 }
 
 test "after any commands, a search finds what a scan of the newest pages does" (steps: List<Step>) {
@@ -120,6 +135,10 @@ test "after any commands, a search finds what a scan of the newest pages does" (
   for step in steps {
     if step is :publish(_, letters) and not letters.is_empty() {
       phrases.push(spell(letters.last_items(4)))
+    }
+
+    if step is :retype(_, keys) and not type_out(keys.last_items(4)).is_empty() {
+      phrases.push(type_out(keys.last_items(4)))
     }
   }
 

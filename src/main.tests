@@ -439,6 +439,43 @@ test "a loose search finds a phrase however it was typed, and shows it as it was
   })
 }
 
+test "spellings that are rewritten alike give the same output, and overlapping matches all count"
+    with scenarios {
+  with_index(() => {
+    write_file("site/a.html", "<p>นํ้า<p>น้้ำ นำ้</p>นำ")
+    expect run_command("update ix site").exit_code == 0
+    for phrase in ["น้ำน้ำ", " นํ้า  นำ้ ", "น้ํ า\u{200b}น้้ำ"] {
+      expect run_command("search --loose ix '{phrase}'")
+        == CommandResult { stdout: "a.html (2 matches)\n  [นํ้า น้้ำ] นำ้ นำ\n" }
+    }
+
+    expect run_command("search --loose ix ปา") == CommandResult { exit_code: 1 }
+    expect run_command("search --loose ix ' '") == refusal("the phrase is empty")
+  })
+}
+
+test "a loose search reads the stored text of only the pages that it prints" with scenarios {
+  with_index(() => {
+    spoil_page("ป่าไม้")
+    spoil_page("ฝนตกน้ำท่วม")
+    expect run_command("search --loose ix นํ้า --limit 1 --excerpts 0") == CommandResult {
+      stdout: "index.html (2 matches) กรมน้ำ\n",
+      stderr: "thaisearch: showing 1 of 2 pages\n",
+    }
+
+    expect run_command("search --loose ix นํ้า --limit 2").exit_code == 2
+  })
+}
+
+test "page names are never rewritten" with scenarios {
+  with_index(() => {
+    for name in ["A.html", "a.html"] { write_file("site/{name}", "PM") }
+    expect run_command("update ix site").stdout == "indexed 2 pages\n"
+    expect run_command("withdraw ix A.html").exit_code == 0
+    expect run_command("search --loose ix pm").stdout == "a.html (1 match)\n  [PM]\n"
+  })
+}
+
 // Leaves ix with a main file and two extra ones, which replace one page and withdraw another.
 fn add_extras() {
   write_file("site/forest.htm", "ป่าต้นน้ำ")
@@ -525,7 +562,8 @@ test "two changes at once act as if one ran after the other" (first: Change, sec
 
 test "a search beside a change sees the old index or the new one" with scenarios {
   change = each(Change.all)
-  (first, second) = each((change.arguments, reads[0][..]), (reads[0][..], change.arguments))
+  look = each(reads[0][..], "search --loose ix นํ้า")
+  (first, second) = each((change.arguments, look), (look, change.arguments))
   with_work_due(() => check_concurrent(first, second, reads: reads))
 }
 

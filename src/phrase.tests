@@ -1,15 +1,16 @@
 import random
 import system { FakeDisk }
 import ./chunks
+import ./loose { Spelling }
 import ./model { Letter, spell }
 import ./segment as segments
 
 with Fs, Disk, FileInfo, FileControl = FakeDisk.new()
 
-fn segment_of(texts: [Text]) -> Segment {
+fn segment_of(texts: [Text], spelling: Spelling = :exact) -> Segment {
   var writer = segments.Writer.create("segment")
   for i, text in texts { writer.add_page("{i}", segments.Page { title: "", text }) }
-  Segment.open("segment", writer.finish())
+  Segment.open("segment", writer.finish(), spelling: spelling)
 }
 
 fn scan_pages(texts: [Text], phrase: Str) -> List<Size> {
@@ -74,7 +75,7 @@ test "a rare pair is matched at each edge of a long list's blocks" {
 fn spoil(chunk: chunks.Chunk) { Fs.files["segment"][chunk.offset] ^= 1 }
 
 test "a search reads no page, no other list and no block that it can skip" {
-  segment = segment_of(["กา".repeat(1000) + "น" + "กา".repeat(1000)])
+  segment = segment_of(["กา".repeat(1000) + "น" + "กา".repeat(1000)], each(Spelling.all))
   common = segment.find_list("กา") else panic("it's in the page")
   skips = segment.read_skips(common)
   expect skips.size == 16

@@ -1,13 +1,13 @@
 import system { FakeDisk }
-import ./model { Letter, spell }
+import ./model { Key, Letter, spell, type_out }
 import ./segment as segments { Page }
 
 with Fs, Disk, FileInfo, FileControl = FakeDisk.new()
 
-fn index_of(text: Str) -> Index {
+fn index_of(text: Str, spelling: loose.Spelling = :exact) -> Index {
   var writer = segments.Writer.create("segment")
   writer.add_page("page", Page { title: "", text })
-  Index.of([Segment.open("segment", writer.finish())], Set())
+  Index.of([Segment.open("segment", writer.finish(), spelling: spelling)], Set())
 }
 
 // Checks the excerpts that a search prints for the index's one page, and returns how many there
@@ -75,4 +75,64 @@ test "a match shares an excerpt only if all of it fits" {
   gap = each(20..28)
   text = "น้ำมา{"ที่".repeat(gap)}น้ำมา{"ที่".repeat(30)}"
   expect check_excerpts(index_of(text), text, "น้ำมา", 3) == if gap <= 21 { 1 } else { 2 }
+}
+
+// Returns the page's own groups that each loose match covers. A rewritten group ends with the last
+// of the page's groups that leaves the count of rewritten ones the same, but for a dropped space.
+fn loose_matches(text: Str, phrase: Str) -> List<Span> {
+  page = model.split(text)
+  var sources = List<Span>()
+  for n, group in page {
+    if group == " " { continue }
+    count = model.split(model.rewrite(page[..n + 1].join(""))).size
+    if count == sources.size + 2 { sources.push(Span { start: n - 1, end: n }) }  // a kept space
+    if count > sources.size { sources.push(Span { start: n, end: n }) }
+    sources[count - 1].end = n + 1
+  }
+
+  length = model.split(model.rewrite(phrase)).size
+  model.scan(model.rewrite(text), model.rewrite(phrase))
+    .map(at => Span { start: sources[at].start, end: sources[at + length - 1].end })
+}
+
+fn loose_excerpts(index: Index, typed: Str) -> List<Text> {
+  phrase = loose.rewrite(typed).text
+  hit = find_pages(index, phrase).first() else return []
+  hit.describe(index, phrase, 99).lines()[1..].map(line => copy line.trim_prefix("  "))
+}
+
+test "a loose excerpt is the page's own text, with brackets around just what matched" (
+  keys: List<Key>,
+) {
+  text = type_out(keys.first_items(20))  // This is short enough for one excerpt to have all of it.
+  (page, index) = (model.split(text), index_of(text, :loose))
+  for start in 0..min(keys.size, 20) {
+    for size in 1..=4 {
+      phrase = type_out(keys[start..].first_items(size))
+      if phrase.is_empty() { continue }
+      var expected = "", at: Size = 0
+      for span in loose_matches(text, phrase) {
+        if span.start < at { continue }
+        expected.add("{page[at..span.start].join("")}[{page[span.start..span.end].join("")}]")
+        at = span.end
+      }
+
+      expected.add(page[at..].join(""))
+      expect loose_excerpts(index, phrase) == if at == 0 { [] } else { [expected] }
+    }
+  }
+}
+
+test "a loose bracket has the dropped spaces inside the match, and none at its ends" {
+  index = index_of("ก เ เ ก นํ า ๆ ก", :loose)
+  expect loose_excerpts(index, "แ") == ["ก [เ เ] ก นํ า ๆ ก"]
+  expect loose_excerpts(index, "กนำ") == ["ก เ เ [ก นํ า] ๆ ก"]
+  expect loose_excerpts(index, each("เ", "า", "นํ")).is_empty()
+}
+
+test "a loose excerpt has 24 of the page's own groups on each side" {
+  (before, after) = ("เเ ".repeat(8), " นํา".repeat(8))
+  (more, cut) = each(("", ""), ("-", "…"))
+  index = index_of("{more}{before}ก ข{after}{more}", :loose)
+  expect loose_excerpts(index, "กข") == ["{cut}{before}[ก ข]{after}{cut}"]
 }

@@ -72,6 +72,13 @@ test "damage to any byte is noticed, and so is a file that's cut short" {
   }
 }
 
+test "an exact search doesn't read the loose directory" {
+  root = write(["กา"])
+  Fs.files["segment"][root.offset - 1] ^= 1
+  expect Segment.open("segment", root).positions("กา") == [0]
+  expect Segment.open("segment", root, spelling: :loose) fails chunks.Damaged { .. }
+}
+
 // Returns the numbers of the dictionary's sections that `look_up` reads. It may read nothing else.
 fn Segment.sections_read(self, look_up: fn() fails chunks.Damaged | io.Error) -> List<Int> {
   earlier = Disk.read_at.calls.size

@@ -1,4 +1,5 @@
 // These tests run the real main on a simulated machine.
+import codec
 import shlex
 import server/scenarios {
   CommandResult, main_host, check_all_or_nothing, check_concurrent, read_file, read_file_bytes,
@@ -520,6 +521,71 @@ test "status shows when a merge is due, and what's withdrawn" with scenarios {
     expect run_command("status ix") == CommandResult { stdout: "3 pages in 1 file\n" }
     add_extras()
     expect run_command("status ix").stdout == "2 pages in 3 files\nwithdrawn: index.html\n"
+  })
+}
+
+// The program wrote these before it had a loose search. It built a.txt and b.txt, added c.txt in
+// an update, and then withdrew b.txt.
+const old_index: List<(Text, Text)> = [
+  (
+    "ix/000001.segment",
+    "gmwt2PNATOC4meC5jeC5ieC4soJsLdjzQEnguJnguYnguLMCgZAaoQJuVsCQg4erAsf8+humI0azGCMBAgCBkBqh"
+      + "Am5WwJCDh6sCx/z6G1FTfVIYPQEAAYGQGqECblbAkIOHqwLH/PobUtAWoBhXAQGBW2WjA04I9SZF5IOHqwLH/Pob"
+      + "ATEsRRgkGBlJ4LiZ4LmJ4LizAYOHqwLH/Pobzy7E0Bg+GBlM4LiZ4LmN4LmJ4LiyAYOHqwLH/PobgWyOhxhYGBlD"
+      + "4LiyAYMvPsy1Vt6iA98w9GEre0VhLnR4dACDh6sCx/z6G4nog9oAE0ViLnR4dAKDh6sCx/z6G/d+C4cTEGChAtY4"
+      + "EfBJ4LiZ4LmJ4Lizg4erAsf8+huw4ghkGHEYWQ==",
+  ),
+  (
+    "ix/000002.segment",
+    "gmwt2PNAT+C4meC5ieC4s+C4oeC4sgCBkBqhAm5WwJCDh6sCx/z6G1FTfVIWAQABgZAaoQJuVsCQg4erAsf8+htS"
+      + "0BagGC8BAQKBkBqhAm5WwJCDh6sCx/z6G6YjRrMYSQECgVtlowNOCPUmReSDh6sCx/z6G7YdHccXGBhM4LiZ4LmJ"
+      + "4Liz4LihAYOHqwLH/PobA1Rc6RgwGBlG4Lih4LiyAYOHqwLH/PobBCYzFBhKGBlD4LiyAYMvPsy1Vt6hA98w9GEr"
+      + "e0VjLnR4dACDh6sCx/z6G24EyxQAFmChAtY4EfBM4LiZ4LmJ4Liz4Lihg4erAsf8+htoVi5CGGMYVQ==",
+  ),
+  ("ix/000003.segment", "gy8+zLVW3mBhRWIudHh0YA=="),
+  (
+    "ix/manifest",
+    "dGhhaXNlYXJjaCBpbmRleCAxCjyvkTqClmF3fmFFYi50eHSjArgudmuDh6sCx/z6G4L2j40YyhhaAYOHqwLH/Pob"
+      + "jm3keBi4GEgCg4erAsf8+htT4ZN5ABAD",
+  ),
+]
+
+fn with_old_index(scene: fn()) {
+  files = [("site/a.txt", "นํ้า"), ("site/b.txt", "น้ำ"), ("site/c.txt", "น้ำมา")]
+  scenarios.run(main, autostart: false, files: files.map(x => (x.0, x.1.bytes)), () => {
+    for (path, saved) in old_index {
+      write_file(path, codec.from_base64(saved) else panic("that isn't base64"))
+    }
+
+    scene()
+  })
+}
+
+test "an older index serves every command, and refuses a loose search until it's all rewritten"
+    with scenarios {
+  with_old_index(() => {
+    refused = refusal("ix/000001.segment is too old for --loose; build the index again")
+    expect run_command("status ix").stdout == "2 pages in 3 files\nwithdrawn: b.txt\n"
+    expect run_command("search ix น้ำ") == CommandResult { stdout: "c.txt (1 match)\n  [น้ำ]มา\n" }
+    expect run_command("search --loose ix น้ำ") == refused
+
+    write_file("site/d.txt", "นำ้")
+    for (command, message) in [
+      ("update ix site", "indexed 1 page\n"),
+      ("withdraw ix c.txt", "withdrew 1 page\n"),
+      ("restore ix c.txt", "restored 1 page, for the next update to index\n"),
+      ("merge ix --extras", "merged 4 files into one\n"),
+    ] {
+      expect run_command(command) == CommandResult { stdout: message }
+      expect found("นํ้า") == ["a.txt"] and found("นำ้") == ["d.txt"]
+      expect run_command("search --loose ix น้ำ") == refused
+    }
+
+    expect run_command("update ix site").stdout == "indexed 1 page\n"
+    expect run_command(each("merge ix", "build ix site")).exit_code == 0
+    expect run_command("search --loose ix น้ำ") == CommandResult {
+      stdout: "a.txt (1 match)\n  [นํ้า]\nc.txt (1 match)\n  [น้ำ]มา\nd.txt (1 match)\n  [นำ้]\n",
+    }
   })
 }
 

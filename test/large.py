@@ -1,5 +1,6 @@
 #!/usr/bin/env python3
 # Compares the built program with a plain scan, on a site whose lists have thousands of blocks.
+import functools
 import os
 import random
 import re
@@ -7,7 +8,8 @@ import subprocess
 
 MARKS = "\u0e31\u0e33-\u0e3a\u0e47-\u0e4e"
 WORDS = """กระทรวง การ กา ก่า ประกาศ ประชาชน น้ำ นำ ป่า ปา ไม้ ไม่ ที่ ที ผู้ ใหญ่ สิทธิ์ สิทธิ เกาะ
-งบประมาณ ๒๕๗๐ นานา ข่าว ขาว ข้าว จัดซื้อ จัดจ้าง สำนักงาน PDF""".split() + [" "]
+งบประมาณ ๒๕๗๐ นานา ข่าว ขาว ข้าว จัดซื้อ จัดจ้าง สำนักงาน PDF
+นํ้า นำ้ ท่ี เเห่ง แห่่ง เ 2570 pdf""".split() + [" "]
 WEIGHTS = [1 / rank for rank in range(1, len(WORDS) + 1)]
 
 rng = random.Random(1)
@@ -37,13 +39,28 @@ def scan(text, phrase):
     return count
 
 
+@functools.cache
+def rewrite(text):
+    """Takes the steps of a loose search."""
+    text = text.encode().lower().decode().translate(str.maketrans("๐๑๒๓๔๕๖๗๘๙", "0123456789"))
+    text = re.sub(f"((?<=[0-9]) (?=[0-9])|(?<=[a-z]) (?=[a-z])| (?=[{MARKS}]))| ", r"\1", text)
+    text = re.sub("\u0e4d([\u0e48-\u0e4b]*)า", "\\1\u0e33", text.replace("เเ", "แ"))
+    return re.sub(f"[{MARKS}]{{2,}}", lambda marks: "".join(sorted(set(marks[0]))), text)
+
+
 def check(phrases):
+    check_spelling(phrases, lambda text: text)
+    check_spelling(phrases, rewrite, "--loose")
+
+
+def check_spelling(phrases, spell, *options):
     for phrase in phrases:
-        counts = {name: scan(text, phrase) for name, text in searched.items()}
+        counts = {name: scan(spell(text), spell(phrase)) for name, text in searched.items()}
         names = sorted((name for name in counts if counts[name]), key=lambda n: (-counts[n], n))
-        lines = [line.split() for line in run("search", "ix", phrase, "-e", "0").splitlines()]
+        printed = run("search", "ix", phrase, "-e", "0", *options)
+        lines = [line.split() for line in printed.splitlines()]
         found = [(name, int(count[1:].replace(",", ""))) for name, count, _ in lines]
-        assert found == [(name, counts[name]) for name in names], phrase[:40]
+        assert found == [(name, counts[name]) for name in names], (phrase[:40], options)
 
 
 os.mkdir("site")
@@ -51,7 +68,7 @@ for number in range(2000):
     write_page(f"{number}.html", 300)
 write_page("long.html", 300_000)
 whole_page = searched["1999.html"]
-phrases = ["น้ำ", "ป่", "ไม", "นานา", "สิทธิ", "การกา", whole_page]
+phrases = ["น้ำ", "ป่", "ไม", "นานา", "สิทธิ", "การกา", "แห่ง", "เก", "2570 pdf", whole_page]
 phrases += ["".join(rng.choices(WORDS[:-1], k=length)) for length in [2, 2, 3, 3, 4]]
 run("build", "ix", "site")
 check(phrases)

@@ -1,7 +1,10 @@
 # Notes
 
 ## Open questions
-None.
+- Does "the index may grow by half" have to hold for every site? The loose lists added 35% on
+  generated Thai sites of 10,000 and 50,000 pages. They add more where there's little stored text
+  for each list: 57% on 200 pages, 51% where half the words are English, and 64% where all are. I
+  took the limit to be for a large Thai site. Holding it everywhere needs a tighter file format.
 
 ## Rules that must always hold
 1. A search without `--loose` finds exactly the matches that a plain scan on the same group

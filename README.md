@@ -17,6 +17,9 @@ index.html (2 matches) กรมน้ำ
   กรม[น้ำ] ประหยัด[น้ำ]วันนี้
 rain.txt (1 match)
   ฝนตก[น้ำ]ท่วม
+$ thaisearch search --loose ix 'นํ้า ท่วม'
+rain.txt (1 match)
+  ฝนตก[น้ำท่วม]
 $ echo 'น้ำลดแล้ว' > site/rain.txt
 $ thaisearch update ix site
 indexed 1 page
@@ -37,7 +40,12 @@ rain.txt (1 match)
 | `restore INDEX PAGE...` | Lets the next update or build index them again. |
 | `merge INDEX` | Merges the index's files into one. With `--extras` it leaves the main file alone, which is quicker. |
 | `status INDEX` | Counts the pages and files, and lists the withdrawn pages. |
-| `search INDEX PHRASE` | Prints the pages with the most matches first. `--limit N` limits the pages, and `--excerpts N` the excerpts of each (3 by default). |
+| `search INDEX PHRASE` | Prints the pages with the most matches first. `--limit N` limits the pages, and `--excerpts N` the excerpts of each (3 by default). With `--loose` it also finds other ways of typing the phrase. |
+
+A loose search forgives capitals from A to Z, Thai digits, most spaces, เ typed twice for แ, ◌ํ and า
+typed for ำ, and marks that are repeated or out of order. So `pm2.5` finds `PM ๒.๕`, and แห่ง finds
+เเห่ง. Its excerpts keep the page's own spelling. An index from before there was `--loose` refuses
+it until it's built again, and serves everything else as it did.
 
 The exit code is 0 for success, 1 if a search found nothing, 2 for a failure, and 3 if a build or
 an update finished but left out a page whose encoding it couldn't read. It's 101 if the output
@@ -53,9 +61,10 @@ a full merge or a build. Merge now and then, since the other commands keep every
 [NOTES.md](NOTES.md) has the finer rules, and [src/segment.stet](src/segment.stet) describes the
 file format.
 
-On a generated site of 50,000 pages (760 MB), a build took 21 s and 480 MB of memory, and wrote
-940 MB. An update took 4 s, and a full merge 15 s. A search with `--limit` took 20 to 50 ms for a
-phrase, 0.2 s for a word that's on every page, and 2 s for the single letter า.
+On a generated site of 50,000 pages (720 MB), a build took 38 s on two cores and 1.2 GB of memory,
+and wrote 1.5 GB, a quarter of it for loose searches. An update took 4 s, and a full merge 32 s. A
+search with `--limit`, loose or not, took 0.2 to 0.35 s for a word that's on every page, and 0.9 s
+for the single letter า. On 10,000 pages, such a word took under 0.1 s.
 
 A phrase that repeats itself is slow, since a pair's list is read again for each repeat. A search
 for 100 dots took about 5 s on 2,000 pages of forms with dotted lines.
@@ -77,8 +86,19 @@ what a scan finds, and [src/segment_layout.stet](src/segment_layout.stet) what a
   the same bytes, is only tested. So are taking the text from a page, tidying the phrase, and
   printing the pages that were found.
 
+**A loose search finds exactly what a plain scan of the rewritten pages does.**
+[src/loose_steps.stet](src/loose_steps.stet) gives the five steps.
+- Text is rewritten by just those steps, in order. A character that they don't name, such as a Thai
+  consonant or a tone mark, is in the rewritten text just if it was in the original.
+- All that's proved above holds for the rewritten pages too, and stops in the same places. So no
+  old or hidden copy is found.
+- With `--loose`, the phrase is rewritten, and every file is searched by its loose lists or none is.
+  Without it, the phrase and the pages are compared as they were typed.
+- Where an excerpt's brackets go is only tested.
+
 **A search reads only what it needs, and writes no file.**
-- It reads only the lists of the phrase's own pairs, and the text of no more pages than `--limit`.
+- It reads only the lists of the phrase's own pairs (rewritten, if it's loose), and the text of no
+  more pages than `--limit`.
 - From a list's skip table, it picks all the blocks that could continue a match, and no others. That
   it reads no other block, and only a small part of the dictionary, is only tested.
 
@@ -109,12 +129,17 @@ That this survives a crash is only tested.
 ## What's tested, or checked as it runs
 - Whole searches are compared with a separate plain scan: on generated pages, after generated series
   of commands, and with the built program on a site of 2,000 pages. Those series check titles too.
+  Loose searches are compared in the same ways.
+- An index that the program wrote before `--loose` is tested to serve the other commands, and to
+  refuse a loose search until a build or a full merge.
 - What a search reads is tested by watching its reads, and by spoiling the lists, blocks and pages
   that it shouldn't need.
 - Excerpts are tested on generated pages: each is a run of the page's whole groups, with the phrase
-  in each bracket. The text that's taken from HTML is tested on examples, and on generated pages
-  with badly nested tags, drawings that are left open or a late `<meta>`. What a browser shows of
-  those is worked out from the HTML standard, and no browser is run.
+  in each bracket. Loose ones are tested the same way on short pages, and on examples for their 24
+  groups on each side.
+- The text that's taken from HTML is tested on examples, and on generated pages with badly nested
+  tags, drawings that are left open or a late `<meta>`. What a browser shows of those is worked out
+  from the HTML standard, and no browser is run.
 - Generated Thai in UTF-16 is tested to be read rightly or left out.
 - A name that's printed is tested, on generated names, to withdraw and restore just its own page.
 - A merge is tested to keep only a few files open, however many it merges.

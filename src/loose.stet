@@ -21,7 +21,7 @@ pub spec fn spelled(text: Str, spelling: Spelling) -> [u8] {
 pub data Rewritten { text: Text, sources: List<Span> }
 
 pub fn rewrite(original: Str) -> Rewritten {
-  claim result.text == rewritten(original) by { unfold rewritten(original) }
+  claim result.text == rewritten(original)
 
   (chars, sources) = respell(original.char_list().map(fold))
   Rewritten { text: sort_marks(chars), sources }

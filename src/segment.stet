@@ -1,7 +1,7 @@
 // A segment is one index file, which never changes once it's written. Its chunks are, in order:
 //
 //   the pages            each with its title and text, for excerpts and merges
-//   the lists            for each pair of groups, the blocks of its positions and then its skip table
+//   the lists            for each pair of groups, its blocks of positions and then its skip table
 //   the dictionary       the pairs in sorted order, in sections, with where their skip tables are
 //   the loose lists      and their dictionary, which are the same for the pages' rewritten text
 //   the loose directory  where each rewritten page starts, and the first pair of each loose section

@@ -1,10 +1,10 @@
 # Notes
 
 ## Open questions
-- Does "the index may grow by half" have to hold for every site? The loose lists added 35% on
-  generated Thai sites of 10,000 and 50,000 pages. They add more where there's little stored text
-  for each list: 57% on 200 pages, 51% where half the words are English, and 64% where all are. I
-  took the limit to be for a large Thai site. Holding it everywhere needs a tighter file format.
+- What should become of a page that has a noindex tag and was also withdrawn by hand? The ticket
+  puts a page back once its tag is out, but rule 3 keeps it out until it's restored, and I kept
+  rule 3. While it has the tag, `status` says `(noindex)` and `restore` refuses it. After an update
+  without the tag, it's an ordinary withdrawn page, which `restore` takes.
 
 ## Rules that must always hold
 1. A search without `--loose` finds exactly the matches that a plain scan on the same group
@@ -22,6 +22,9 @@
     that are rewritten alike give the same output. Rules 2 to 9 hold for it too.
 11. An excerpt is always the page's own text, with brackets around just what matched.
 12. A loose search never gives part of the answer, even on an index that an older program made.
+13. A page that had a noindex tag at the last build or update is never found, by either kind of
+    search, whatever has been merged since.
+14. A site that has never had such a tag gives every answer as it did before tags were heeded.
 
 ## Other rules
 - A page's text is its title and what's between its tags. Attributes, comments, scripts, styles,
@@ -46,6 +49,8 @@
   the page's own groups from its first to its last, with any dropped spaces between them.
 - `--loose` is refused, with exit code 2, while the index has any file from before there was such
   a search. A build replaces those files, and so does a merge that takes them all in.
+- The lists for `--loose` may make a large Thai site's index grow by half. A small or English site's
+  may grow by more.
 - The attached vowels are those above or below a letter, and ำ. Those that stand beside a letter
   (เ แ โ ใ ไ ะ า) are groups of their own, so `กา` is found in `เกาะ`.
 - The combining marks of other scripts are attached too. A mark after a space joins the space.
@@ -65,10 +70,19 @@
   has changed.
 - A deleted page comes back when its file does. A withdrawal goes by name, so it doesn't follow a
   file that's renamed.
-- A withdrawn page stays out even if its file changes. Builds and updates pass over that file with
-  no warning.
+- A page that's withdrawn by hand stays out even if its file changes. Builds and updates only look
+  in that file for a noindex tag. If they can't read it, they take it to have none, with no warning.
+- A noindex tag is a `<meta>` anywhere in an HTML page, whose `name` is just `robots` and whose
+  `content`, split at commas and spaces, has the word `noindex` or `none`, in any case of letters.
+  Spaces are as in a page's text, so a line break is one. A tag in a part that isn't searched
+  doesn't count, and a page whose encoding can't be read is left out as any other is.
+- A build or an update withdraws a tagged page with no warning, and doesn't count it as indexed. An
+  update counts it as removed if it was indexed until then. The next one puts it back if the tag is
+  out, or takes it off the list if its file is gone. Other commands go by what the last one saw.
+- An update that only changes which pages are listed as tagged adds no extra file.
+- `withdraw` takes a tagged page as it does any withdrawn one, and it then stays out without its tag.
 - Without `--ahead`, `withdraw` refuses a name that's neither indexed nor withdrawn. `restore`
-  refuses one that isn't withdrawn. Either then changes nothing.
+  refuses one that isn't withdrawn, or that has a noindex tag. Either then changes nothing.
 - `withdraw --ahead` takes such a name, says on standard error that it wasn't in the index, and
   exits with 0. It still needs an index, and counts each different name once.
 - `withdraw --ahead` refuses all of its names if no page could have one of them: if a part between

@@ -21,11 +21,13 @@ pub fn build(index_folder: Path, site: Path) -> Summary {
   var summary = Summary {}
   editor.commit(0, (edit writer) => {
     for file in files {
-      if file.read() is some(page) {
-        writer.add_page(file.name, page)
-        summary.indexed += 1
-      } else {
-        summary.unreadable.push(file.name)
+      match file.read() {
+        :page(page) => {
+          writer.add_page(file.name, page)
+          summary.indexed += 1
+        }
+        :tagged => {}
+        :unknown_encoding => summary.unreadable.push(file.name)
       }
     }
   })
@@ -34,7 +36,8 @@ pub fn build(index_folder: Path, site: Path) -> Summary {
 }
 
 // Adds a segment that has the pages whose title or text has changed, and hides those that have left
-// the site. A page that can no longer be read is hidden too, since its old copy is out of date.
+// the site or gained a noindex tag. A page that can no longer be read is hidden too, since its old
+// copy is out of date.
 pub fn update(index_folder: Path, site: Path) -> Summary {
   claim before Writer.add_page(_, name, _) {
     last folder.read_manifest returned found and not folder.is_withdrawn(found, name)
@@ -50,13 +53,14 @@ pub fn update(index_folder: Path, site: Path) -> Summary {
   for file in sites.list_pages(site, editor.withdrawn) {
     invariant every (name, _) in changed { not editor.withdrawn.has(name) }
 
-    page = file.read() else {
-      unreadable.push(file.name)
-      continue
+    match take file.read() {
+      :page(page) => {
+        present.add(file.name)
+        if not is_up_to_date(index, file.name, page) { changed.push((file.name, page)) }
+      }
+      :tagged => {}
+      :unknown_encoding => unreadable.push(file.name)
     }
-
-    present.add(file.name)
-    if not is_up_to_date(index, file.name, page) { changed.push((file.name, page)) }
   }
 
   removed = index.page_names().filter(name => not present.has(name))

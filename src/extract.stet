@@ -1,4 +1,5 @@
 // Turns a file of the site into the text that a reader sees, which is what's searched.
+import html
 import unicode
 import extra/mime
 import html/appearance
@@ -13,6 +14,9 @@ pub table Format | content_type: Str {
 
 // A file isn't UTF-8, and either names no other encoding or isn't valid in the one that it names.
 pub data UnknownEncoding {}
+
+// A page has a noindex tag, which asks for it to be kept out of searches.
+pub data Tagged {}
 
 // Returns none if a file of this name isn't a page.
 pub fn format_of(name: Str) -> Format? {
@@ -61,9 +65,10 @@ fn meta_tags(contents: [u8]) -> Text {
 }
 
 fn html_page(source: Str) -> Page {
-  var title = "", text = "", is_in_title = false
+  var title = "", text = "", is_in_title = false, is_tagged = false
   elements.each_token(source, (token, is_shown) => match token {
     :start(tag) => {
+      if is_shown and is_noindex(tag) { is_tagged = true }
       is_in_title = tag.name == "title" and not tag.foreign and title.is_empty()
       if is_shown and separates_words(tag.name) { text.push(' ') }
     }
@@ -78,7 +83,14 @@ fn html_page(source: Str) -> Page {
     :text(_) | :comment(_) => {}
   })
 
+  if is_tagged { fail Tagged {} }
   Page { title: tidy(title), text: tidy(text) }
+}
+
+fn is_noindex(tag: html.Tag) -> Bool {
+  if tag.name != "meta" or tag.get("name")?.lower_ascii() != "robots" { return false }
+  content = tag.get("content") else return false
+  tidy(content).lower_ascii().replace(",", " ").words().any(word => word is "noindex" | "none")
 }
 
 fn separates_words(element: Str) -> Bool {

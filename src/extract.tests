@@ -188,6 +188,96 @@ test "what stands in for a frame isn't text" {
   expect text_of("ก<{element}>ลับ</{element}>ข").replace(" ", "") == "กข"
 }
 
+const noindex = `<meta name="robots" content="noindex">`
+
+fn is_tagged(source: Str) -> Bool {
+  _ = page(source.bytes, :html) catch Tagged(_) { return true }
+  false
+}
+
+test "a noindex tag may be written in many ways" {
+  expect is_tagged(
+    each(
+      `<META CONTENT='nofollow,NONE' NAME=Robots>`,
+      `<meta name=robots content=NoIndex />`,
+      `<meta name="robots" content="no&#105;ndex">`,
+      `<meta name="robots" content="nofollow&nbsp;noindex">`,
+      `<meta name=robots content=index><meta name=robots content=none><meta name=robots content=all>`,
+    )
+  )
+}
+
+test "other tags don't keep a page out" {
+  expect not is_tagged(
+    each(
+      `<meta name="googlebot" content="noindex">`,
+      `<meta name="robots googlebot" content="noindex">`,
+      `<meta name="robots" content="noindexing nofollow">`,
+      `<meta name="robots" content="max-image-preview:none">`,
+      `<meta name="robots"><meta content="noindex">`,
+      `<meta http-equiv="robots" content="noindex">`,
+      `<meta name="robots" content="all" content="noindex">`,
+      `<div name="robots" content="noindex">`,
+      `&lt;meta name="robots" content="noindex">`,
+    )
+  )
+}
+
+table ContentPiece | text: Str | is_gap: Bool {
+  noindex          | "noindex" | false
+  upper            | "NONE"    | false
+  no               | "No"      | false
+  index            | "index"   | false
+  semicolon        | ";"       | false
+  comma            | ","       | true
+  space            | " "       | true
+  line_break       | "\r\n\t"  | true
+}
+
+test "a tag counts just if noindex or none is a whole word of its content" (
+  pieces: List<ContentPiece>,
+) {
+  words = pieces.split_where(piece => piece.is_gap).map(run => run.map(x => x.text).join(""))
+  expect is_tagged("<meta name=robots content='{pieces.map(piece => piece.text).join("")}'>")
+    == words.any(word => word is "noindex" | "Noindex" | "NONE")
+}
+
+test "a noindex tag counts wherever a browser would show text" {
+  opening = each(
+    "<html><head><title>ก</title>",
+    "<body><p>ก</p></body></html>",
+    "<noscript>",
+    "<table><tr>",
+    "<div hidden>",
+    "<svg><g>",
+    "<div><svg></div><script>x</script>",
+  )
+  expect is_tagged("{opening}{noindex}")
+}
+
+test "a noindex tag doesn't count in a part that isn't searched, or where it's only text" {
+  element =
+    each("script", "style", "template", "iframe", "noembed", "noframes", "textarea", "title")
+  expect not is_tagged("<{element}>{noindex}</{element}>")
+  expect not is_tagged("<div><svg></div><{element}>{noindex}</{element}>")
+  expect not is_tagged("<!-- {noindex} --><a title='{noindex}'><svg><![CDATA[{noindex}]]>")
+  expect page(noindex.bytes, :plain).text == noindex
+}
+
+test "a noindex tag counts after any parts of a page, unless they're all in a template" (
+  parts: List<Part>,
+) {
+  expect is_tagged("{source_of(parts)}{noindex}")
+  expect not is_tagged("<template>{source_of(parts)}{noindex}</template>")
+}
+
+test "a noindex tag is found in any encoding that can be read" {
+  water: List<u8> = [0xb9, 0xe9, 0xd3]
+  expect page(concat([noindex, water, "<meta charset=tis-620>"]), :html) fails Tagged {}
+  expect page(utf16([0xfeff] + noindex.bytes.map(c => u16(c)), :big), :html) fails Tagged {}
+  expect page(concat([noindex, water]), :html) fails UnknownEncoding {}
+}
+
 test "a plain file has no markup" {
   expect page("\u{feff}<b>ก</b>\r\n&amp;\n".bytes, :plain)
     == Page { title: "", text: "<b>ก</b> &amp;" }

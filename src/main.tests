@@ -477,6 +477,30 @@ test "page names are never rewritten" with scenarios {
   })
 }
 
+const noindex = `<meta name="robots" content="noindex">`
+
+test "a page with a noindex tag is left out with no warning, until the tag is taken out"
+    with scenarios {
+  with_index(() => {
+    write_file("site/forest.htm", "{noindex}ป่าไม้")
+    write_file("site/draft.html", "ร่างป่าไม้{noindex}")
+    (command, message) = each(
+      ("update ix site", "indexed 0 pages, and removed 1\n"),
+      ("build ix site", "indexed 2 pages\n"),
+    )
+    expect run_command(command) == CommandResult { stdout: message }
+    for later in ["update ix site", "merge ix --extras", "merge ix"] {
+      expect run_command(later).exit_code == 0
+      expect found("ป่าไม้").is_empty()
+      expect run_command("search --loose ix ป่าไม้") == CommandResult { exit_code: 1 }
+    }
+
+    write_file("site/forest.htm", "ป่าไม้")
+    expect run_command(command).exit_code == 0
+    expect found("ป่าไม้") == ["forest.htm"]
+  })
+}
+
 // Leaves ix with a main file and two extra ones, which replace one page and withdraw another.
 fn add_extras() {
   write_file("site/forest.htm", "ป่าต้นน้ำ")

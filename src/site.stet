@@ -28,8 +28,17 @@ pub fn is_page_name(name: Str) -> Bool {
 
 fn is_hidden(name: Str) -> Bool { name.starts_with(".") or name.contains("/.") }
 
-// Returns none if the file's encoding is unknown.
-pub fn PageFile.read(self) -> Page? {
+// What a file gives the index: a page, or the reason why it has none.
+pub type Reading = page(Page) | tagged | unknown_encoding
+
+pub fn PageFile.read(self) -> Reading {
   contents = io.read(@path)
-  extract.page(contents, @format) catch extract.UnknownEncoding(_) { return none }
+  page = extract.page(contents, @format) catch e {
+    return match e {
+      extract.Tagged(_) => :tagged
+      extract.UnknownEncoding(_) => :unknown_encoding
+    }
+  }
+
+  :page(page)
 }

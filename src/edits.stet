@@ -9,8 +9,9 @@ import ./versions { newest }
 // What a command did. `unreadable` names the pages that were left out for their encoding.
 pub data Summary { indexed: Size = 0, removed: Size = 0, unreadable: List<Text> = [] }
 
-// A name that was given to `withdraw` or `restore` is probably mistyped.
-pub type WrongName = not_indexed(Text) | not_withdrawn(Text) | impossible(Text)
+// A name that was given to `withdraw` or `restore` is probably mistyped, or its page has a noindex
+// tag.
+pub type WrongName = not_indexed(Text) | not_withdrawn(Text) | impossible(Text) | tagged(Text)
 
 // Replaces all of the index's segments with one, without reading them.
 pub fn build(index_folder: Path, site: Path) -> Summary {
@@ -19,14 +20,15 @@ pub fn build(index_folder: Path, site: Path) -> Summary {
   editor = Editor.open_or_create(index_folder)
   files = sites.list_pages(site, editor.withdrawn)
   var summary = Summary {}
-  editor.commit(0, (edit writer) => {
+  editor.commit(0, (edit writer, edit tagged) => {
+    tagged.clear()
     for file in files {
       match file.read() {
         :page(page) => {
           writer.add_page(file.name, page)
           summary.indexed += 1
         }
-        :tagged => {}
+        :tagged => tagged.add(file.name)
         :unknown_encoding => summary.unreadable.push(file.name)
       }
     }
@@ -47,8 +49,9 @@ pub fn update(index_folder: Path, site: Path) -> Summary {
     last folder.read_manifest returned found and folder.adds_a_file(found, saved)
   }
 
-  editor = Editor.open(index_folder)
+  var editor = Editor.open(index_folder)
   index = editor.open_index(:held)
+  editor.tagged.clear()
   var changed = List<(Text, Page)>(), present = Set<Text>(), unreadable = List<Text>()
   for file in sites.list_pages(site, editor.withdrawn) {
     invariant every (name, _) in changed { not editor.withdrawn.has(name) }
@@ -58,17 +61,19 @@ pub fn update(index_folder: Path, site: Path) -> Summary {
         present.add(file.name)
         if not is_up_to_date(index, file.name, page) { changed.push((file.name, page)) }
       }
-      :tagged => {}
+      :tagged => editor.tagged.add(file.name)
       :unknown_encoding => unreadable.push(file.name)
     }
   }
 
   removed = index.page_names().filter(name => not present.has(name))
   if not changed.is_empty() or not removed.is_empty() {
-    editor.commit(index.segments.size, (edit writer) => {
+    editor.commit(index.segments.size, (edit writer, edit _) => {
       for (name, page) in changed { writer.add_page(name, page) }
       for name in removed { writer.mark_gone(name) }
     })
+  } else if editor.tagged != index.tagged {
+    editor.save_lists()
   }
 
   Summary { indexed: changed.size, removed: removed.size, unreadable }
@@ -126,11 +131,11 @@ pub fn withdraw(index_folder: Path, names: Set<Text>, is_ahead: Bool = false) ->
   var editor = Editor.open(index_folder)
   index = editor.open_index(:held)
   fresh = names.difference(editor.withdrawn)
-  unknown = fresh.keys().filter(name => index.locate(name) is none)
+  unknown = fresh.keys().filter(name => index.locate(name) is none and not index.tagged.has(name))
   if not is_ahead and unknown.first() is some(name) { fail WrongName.not_indexed(name) }
   if fresh.is_empty() { return unknown }
   editor.withdrawn.add_all(fresh)
-  editor.commit(index.segments.size, (edit writer) => {
+  editor.commit(index.segments.size, (edit writer, edit _) => {
     for name in fresh {
       invariant every other in fresh { _rest.has(other) or writer.gone.has(other) }
 
@@ -152,11 +157,12 @@ pub fn restore(index_folder: Path, names: Set<Text>) {
 
   var editor = Editor.open(index_folder)
   for name in names {
+    if editor.tagged.has(name) { fail WrongName.tagged(name) }
     if not editor.withdrawn.has(name) { fail WrongName.not_withdrawn(name) }
   }
 
   editor.withdrawn = editor.withdrawn.difference(names)
-  editor.save_withdrawn()
+  editor.save_lists()
 }
 
 // Replaces all but the oldest `kept` segments with one, and returns how many it merged. The lists
@@ -176,7 +182,7 @@ pub fn merge(index_folder: Path, kept: Size) -> Size {
   count = index.segments.size - kept
   if count < 2 { return 0 }
 
-  editor.commit(kept, (edit writer) => write_merged(edit writer, index, kept))
+  editor.commit(kept, (edit writer, edit _) => write_merged(edit writer, index, kept))
   count
 }
 

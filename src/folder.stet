@@ -15,8 +15,13 @@ const signature = "thaisearch index 1\n"
 data SegmentFile { number: Size, root: Chunk }
 
 // The files are in order from oldest to newest. `withdrawn` names the pages that mustn't be indexed
-// again. It's here so that it outlives every segment, even a damaged one.
-data Manifest { files: List<SegmentFile> = [], withdrawn: Set<Text> = Set() }
+// again. It's here so that it outlives every segment, even a damaged one. `tagged` names those that
+// had a noindex tag at the last build or update, each of which makes that list afresh.
+data Manifest {
+  files: List<SegmentFile> = [],
+  withdrawn: Set<Text> = Set(),
+  tagged: Set<Text> = Set(),
+}
 
 Manifest is Bytes { is_saved = true }
 
@@ -76,7 +81,7 @@ fn open_listed(folder: Path, manifest: Manifest, access: Access, spelling: Spell
     Segment.open(segment_path(folder, file.number), file.root, access, spelling)
   })
 
-  Index.of(segments, manifest.withdrawn)
+  Index.of(segments, manifest.withdrawn, manifest.tagged)
 }
 
 // This takes no lock, so that a search never waits for a build.
@@ -95,9 +100,15 @@ pub fn open_index(folder: Path, spelling: Spelling = :exact) -> Index {
   }
 }
 
-// The right to change an index, which one command has at a time. A change to `withdrawn` is saved
-// by `commit` or `save_withdrawn`.
-pub type Editor { folder: Path, lock: io.Lock, manifest: Manifest, pub withdrawn: Set<Text> }
+// The right to change an index, which one command has at a time. A change to `withdrawn` or
+// `tagged` is saved by `commit` or `save_lists`.
+pub type Editor {
+  folder: Path,
+  lock: io.Lock,
+  manifest: Manifest,
+  pub withdrawn: Set<Text>,
+  pub tagged: Set<Text>,
+}
 
 pub fn Editor.open(folder: Path) -> Editor {
   claim if succeeds {
@@ -141,7 +152,7 @@ fn Editor.recover(folder: Path, take lock: io.Lock, take manifest: Manifest) -> 
 
   io.sync(folder)
   remove_unlisted(folder, manifest)
-  Editor { folder, lock, withdrawn: manifest.withdrawn, manifest }
+  Editor { folder, lock, withdrawn: manifest.withdrawn, tagged: manifest.tagged, manifest }
 }
 
 // The lock keeps the files in place, so they needn't be held. But a command that adds one holds
@@ -151,7 +162,12 @@ pub fn Editor.open_index(self, access: Access) -> Index {
 }
 
 // Keeps the oldest `kept` segments, and replaces any others with a new one that `fill` writes.
-pub fn Editor.commit<E>(take self, kept: Size, fill: fn(edit segment.Writer) fails E | io.Error) {
+// `fill` may change the list of tagged pages too, since a build only finds them as it writes.
+pub fn Editor.commit<E>(
+  take self,
+  kept: Size,
+  fill: fn(edit segment.Writer, edit Set<Text>) fails E | io.Error,
+) {
   claim before save_manifest(_, _) { write_segment returned _ }
   claim before remove_unlisted(_, listed) { save_manifest(_, listed) returned _ }
   claim if succeeds { save_manifest returned _ }
@@ -165,15 +181,17 @@ pub fn Editor.commit<E>(take self, kept: Size, fill: fn(edit segment.Writer) fai
 
   // No number is used twice, so a search that has an old manifest can't open a newer file.
   number = (@manifest.files.last()?.number else 0) + 1
-  root = write_segment(segment_path(@folder, number), fill)
+  var tagged = @tagged
+  root =
+    write_segment(segment_path(@folder, number), (edit writer) => fill(edit writer, edit tagged))
   files = @manifest.files[..kept] + [SegmentFile { number, root }]
-  manifest = Manifest { files, withdrawn: @withdrawn }
+  manifest = Manifest { files, withdrawn: @withdrawn, tagged }
   save_manifest(@folder, manifest)
   remove_unlisted(@folder, manifest)
 }
 
-pub fn Editor.save_withdrawn(take self) {
-  save_manifest(@folder, Manifest { ..@manifest, withdrawn: @withdrawn })
+pub fn Editor.save_lists(take self) {
+  save_manifest(@folder, Manifest { ..@manifest, withdrawn: @withdrawn, tagged: @tagged })
 }
 
 fn write_segment<E>(path: Path, fill: fn(edit segment.Writer) fails E | io.Error) -> Chunk {

@@ -129,7 +129,10 @@ fn run_status(index_folder: Path) -> u8 {
   index = folder.open_index(index_folder)
   files = index.segments.size.with_noun("file", "files")
   Console.print("{count_pages(index.page_names().size)} in {files}")
-  for name in index.withdrawn.keys().sorted() { Console.print("withdrawn: {printed(name)}") }
+  for name in index.withdrawn.union(index.tagged).keys().sorted() {
+    reason = if index.tagged.has(name) { " (noindex)" } else { "" }
+    Console.print("withdrawn: {printed(name)}{reason}")
+  }
 
   0
 }
@@ -193,6 +196,8 @@ fn main() -> u8 {
         "no page can be named {printed(name)}; nothing was withdrawn"
       edits.WrongName(:not_withdrawn(name)) =>
         "{printed(name)} isn't withdrawn; nothing was restored"
+      edits.WrongName(:tagged(name)) =>
+        "{printed(name)} has a noindex tag; nothing was restored; take the tag out, and update"
       BadPhrase(problem) => problem.message
     })
 

@@ -501,6 +501,82 @@ test "a page with a noindex tag is left out with no warning, until the tag is ta
   })
 }
 
+fn has_tag(name: Str) -> CommandResult {
+  refusal("{name} has a noindex tag; nothing was restored; take the tag out, and update")
+}
+
+test "tagged pages are listed as withdrawn, and can't be restored" with scenarios {
+  files = [
+    ("site/news.html", "<title>ข่าว</title><p>ประกาศผลสอบ"),
+    ("site/draft.html", "{noindex}<title>ร่าง</title><p>ร่างประกาศผลสอบ"),
+    ("site/hr/names.html", "<p>รายชื่อตามผลสอบ</p><META CONTENT='nofollow,NONE' NAME=Robots>"),
+    (
+      "site/google.html",
+      `<meta name="googlebot" content="noindex">`
+        + `<meta name="robots" content="noindexing nofollow"><p>ผลสอบรอบสอง`,
+    ),
+    ("site/old.html", "<!-- {noindex} --><script>x='{noindex}'</script><p>ผลสอบปี ๒๕๖๙"),
+    ("site/howto.txt", "{noindex} ใช้ซ่อนหน้าที่ยังไม่เผยแพร่ เช่น หน้าร่างของผลสอบ"),
+  ]
+
+  scenarios.run(main, autostart: false, files: files.map(x => (x.0, x.1.bytes)), () => {
+    expect run_command("build ix site") == CommandResult { stdout: "indexed 4 pages\n" }
+    expect run_command("search ix ผลสอบ --excerpts 0").stdout
+      == "google.html (1 match)\nhowto.txt (1 match)\nnews.html (1 match) ข่าว\nold.html (1 match)\n"
+    expect run_command("restore ix draft.html") == has_tag("draft.html")
+    expect run_command("status ix").stdout
+      == "4 pages in 1 file\nwithdrawn: draft.html (noindex)\nwithdrawn: hr/names.html (noindex)\n"
+
+    write_file("site/draft.html", "<title>ฉบับจริง</title><p>ประกาศ ผลสอบ")
+    write_file("site/news.html", "{noindex}<title>ข่าว</title><p>ประกาศผลสอบ")
+    expect run_command("update ix site")
+      == CommandResult { stdout: "indexed 1 page, and removed 1\n" }
+    expect run_command("merge ix") == CommandResult { stdout: "merged 2 files into one\n" }
+    expect run_command("search --loose ix ประกาศผลสอบ")
+      == CommandResult { stdout: "draft.html (1 match) ฉบับจริง\n  ฉบับจริง [ประกาศ ผลสอบ]\n" }
+    expect run_command("status ix").stdout
+      == "4 pages in 1 file\nwithdrawn: hr/names.html (noindex)\nwithdrawn: news.html (noindex)\n"
+  })
+}
+
+test "a tagged page is listed until its file is deleted or can't be read, and takes no extra file"
+    with scenarios {
+  with_index(() => {
+    write_file("site/a.html", noindex)
+    write_file("site/b.html", noindex)
+    expect run_command("update ix site") == CommandResult { stdout: "indexed 0 pages\n" }
+    expect run_command("status ix").stdout
+      == "3 pages in 1 file\nwithdrawn: a.html (noindex)\nwithdrawn: b.html (noindex)\n"
+
+    remove_file("site/a.html")
+    write_file("site/b.html", concat([noindex, [0xb9, 0xe9, 0xd3]]))
+    (command, message) =
+      each(("update ix site", "indexed 0 pages\n"), ("build ix site", "indexed 3 pages\n"))
+    expect run_command(command) == CommandResult {
+      exit_code: 3,
+      stdout: message,
+      stderr: "thaisearch: left out b.html: it isn't UTF-8, or valid in a charset that it names\n",
+    }
+
+    expect run_command("status ix").stdout == "3 pages in 1 file\n"
+  })
+}
+
+test "one tagged page refuses a whole restoration, and status has both kinds in one order"
+    with scenarios {
+  with_index(() => {
+    write_file("site/g.html", noindex)
+    expect run_command("update ix site").exit_code == 0
+    expect run_command("withdraw ix index.html forest.htm").exit_code == 0
+    manifest = read_file_bytes("ix/manifest")
+    expect run_command("restore ix forest.htm g.html") == has_tag("g.html")
+    expect read_file_bytes("ix/manifest") == manifest
+    expect run_command("status ix").stdout
+      == "1 page in 2 files\nwithdrawn: forest.htm\n"
+        + "withdrawn: g.html (noindex)\nwithdrawn: index.html\n"
+  })
+}
+
 // Leaves ix with a main file and two extra ones, which replace one page and withdraw another.
 fn add_extras() {
   write_file("site/forest.htm", "ป่าต้นน้ำ")
@@ -574,13 +650,16 @@ const old_index: List<(Text, Text)> = [
   ),
 ]
 
+fn write_index(files: [(Text, Text)]) {
+  for (path, saved) in files {
+    write_file(path, codec.from_base64(saved) else panic("that isn't base64"))
+  }
+}
+
 fn with_old_index(scene: fn()) {
   files = [("site/a.txt", "นํ้า"), ("site/b.txt", "น้ำ"), ("site/c.txt", "น้ำมา")]
   scenarios.run(main, autostart: false, files: files.map(x => (x.0, x.1.bytes)), () => {
-    for (path, saved) in old_index {
-      write_file(path, codec.from_base64(saved) else panic("that isn't base64"))
-    }
-
+    write_index(old_index)
     scene()
   })
 }
@@ -610,6 +689,32 @@ test "an older index serves every command, and refuses a loose search until it's
     expect run_command("search --loose ix น้ำ") == CommandResult {
       stdout: "a.txt (1 match)\n  [นํ้า]\nc.txt (1 match)\n  [น้ำ]มา\nd.txt (1 match)\n  [นำ้]\n",
     }
+  })
+}
+
+// The program built this of a.html and b.txt before it heeded a noindex tag, which a.html had.
+const index_with_tagged_page: List<(Text, Text)> = [
+  (
+    "ix/000001.segment",
+    "gmwt2PNAQ+C4gYJsLdjzQEPguIEAAIGQGqECblbAkIOHqwLH/Pob0ndh8RQCAIFbZaEDTgj1JkXkg4erAsf8+hsL"
+      + "PViLFhgYQ+C4gQIAAIGQGqECblbAkIOHqwLH/Pob0ndh8RhNAgCBW2WhA04I9SZF5IOHqwLH/Pob2RiY6hhPGBlD"
+      + "4LiBAoJ8tFbeQgABoQLWOBHwQ+C4gYOHqwLH/PobYIljAxhoGCCELz6xUsy1Vt6iA98w9GEre0ZhLmh0bWwAg4er"
+      + "Asf8+hsChsFLAApFYi50eHQBg4erAsf8+hsChsFLCgqDh6sCx/z6G33YD2sYiBgiYKEC1jgR8EPguIGDh6sCx/z6"
+      + "Gw5jmS8YLhgf",
+  ),
+  ("ix/manifest", "dGhhaXNlYXJjaCBpbmRleCAxCtpPxIyClmF3fmChArgudmuDh6sCx/z6Gy+YWukYqhhnAQ=="),
+]
+
+test "an older index loses its tagged pages at the next update" with scenarios {
+  files = [("site/a.html", "<meta name=robots content=none>ก"), ("site/b.txt", "ก")]
+  scenarios.run(main, autostart: false, files: files.map(x => (x.0, x.1.bytes)), () => {
+    write_index(index_with_tagged_page)
+    expect found("ก") == ["a.html", "b.txt"]
+    expect run_command("update ix site")
+      == CommandResult { stdout: "indexed 0 pages, and removed 1\n" }
+    expect found("ก") == ["b.txt"]
+    expect run_command("search --loose ix ก").stdout == "b.txt (1 match)\n  [ก]\n"
+    expect run_command("status ix").stdout == "1 page in 2 files\nwithdrawn: a.html (noindex)\n"
   })
 }
 

@@ -18,17 +18,19 @@ pub fn build(index_folder: Path, site: Path) -> Summary {
   // A mistyped site shouldn't leave an empty index behind.
   _ = io.list_names(site)
   editor = Editor.open_or_create(index_folder)
-  files = sites.list_pages(site, editor.withdrawn)
+  files = sites.list_pages(site)
+  withdrawn = editor.withdrawn
   var summary = Summary {}
   editor.commit(0, (edit writer, edit tagged) => {
     tagged.clear()
     for file in files {
-      match file.read() {
+      match file.read(withdrawn) {
         :page(page) => {
           writer.add_page(file.name, page)
           summary.indexed += 1
         }
         :tagged => tagged.add(file.name)
+        :withdrawn => {}
         :unknown_encoding => summary.unreadable.push(file.name)
       }
     }
@@ -53,15 +55,16 @@ pub fn update(index_folder: Path, site: Path) -> Summary {
   index = editor.open_index(:held)
   editor.tagged.clear()
   var changed = List<(Text, Page)>(), present = Set<Text>(), unreadable = List<Text>()
-  for file in sites.list_pages(site, editor.withdrawn) {
+  for file in sites.list_pages(site) {
     invariant every (name, _) in changed { not editor.withdrawn.has(name) }
 
-    match take file.read() {
+    match take file.read(editor.withdrawn) {
       :page(page) => {
         present.add(file.name)
         if not is_up_to_date(index, file.name, page) { changed.push((file.name, page)) }
       }
       :tagged => editor.tagged.add(file.name)
+      :withdrawn => {}
       :unknown_encoding => unreadable.push(file.name)
     }
   }

@@ -174,3 +174,14 @@ test "a file or folder that can't be read fails the command, and no page is lost
   expect build("ix", "site") fails io.Error { reason: :denied, .. }
   expect folder.open_index("ix").page_names() == ["news/rain.txt"]
 }
+
+test "a withdrawn page's file that can't be read fails nothing, and gives no warning" {
+  io.make_folders("site")
+  for name in ["closed.html", "unknown.html"] { io.save("site/{name}", "ฝน") }
+  _ = build("ix", "site")
+  _ = withdraw("ix", Set.of(["closed.html", "unknown.html"]))
+  file_details.chmod("site/closed.html", 0)
+  io.save("site/unknown.html", [0xb9, 0xe9, 0xd3])
+  expect update("ix", "site") == Summary {}
+  expect build("ix", "site") == Summary {}
+}

@@ -577,6 +577,30 @@ test "one tagged page refuses a whole restoration, and status has both kinds in 
   })
 }
 
+test "a tagged page that's withdrawn by hand too stays out without its tag, until it's restored"
+    with scenarios {
+  with_index(() => {
+    refresh = each("update ix site", "build ix site")
+    withdraw = each("withdraw ix forest.htm", "withdraw --ahead ix forest.htm")
+    write_file("site/forest.htm", "{noindex}ป่าไม้")
+    for command in each([refresh, withdraw], [withdraw, refresh]) {
+      expect run_command(command) is CommandResult { exit_code: 0, stderr: "", .. }
+    }
+
+    expect run_command("status ix").stdout.lines()[1..] == ["withdrawn: forest.htm (noindex)"]
+    expect run_command("restore ix forest.htm") == has_tag("forest.htm")
+
+    write_file("site/forest.htm", "ป่าไม้")
+    expect run_command(refresh).exit_code == 0
+    expect found("ป่าไม้").is_empty()
+    expect run_command("status ix").stdout.lines()[1..] == ["withdrawn: forest.htm"]
+
+    expect run_command("restore ix forest.htm").exit_code == 0
+    expect run_command(refresh).exit_code == 0
+    expect found("ป่าไม้") == ["forest.htm"]
+  })
+}
+
 // Leaves ix with a main file and two extra ones, which replace one page and withdraw another.
 fn add_extras() {
   write_file("site/forest.htm", "ป่าต้นน้ำ")

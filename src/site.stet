@@ -6,17 +6,10 @@ import ./segment { Page }
 // `name` is the path below the site's folder, such as news/2570.html.
 pub data PageFile { name: Text, path: Path, format: extract.Format }
 
-// Lists the pages by name. Links, names that start with a dot and withdrawn pages are passed over.
-pub fn list_pages(site: Path, withdrawn: Set<Text>) -> List<PageFile> {
-  claim if succeeds {
-    every file in result { not withdrawn.has(file.name) }
-  }
-
+// Lists the pages by name. Links and names that start with a dot are passed over.
+pub fn list_pages(site: Path) -> List<PageFile> {
   io.walk(site, name => not is_hidden(name)).filter_map(entry => {
-    if entry.stat.kind != :file or is_hidden(entry.name) or withdrawn.has(entry.name) {
-      return none
-    }
-
+    if entry.stat.kind != :file or is_hidden(entry.name) { return none }
     PageFile { name: entry.name, path: entry.path, format: try extract.format_of(entry.name) }
   })
 }
@@ -29,9 +22,20 @@ pub fn is_page_name(name: Str) -> Bool {
 fn is_hidden(name: Str) -> Bool { name.starts_with(".") or name.contains("/.") }
 
 // What a file gives the index: a page, or the reason why it has none.
-pub type Reading = page(Page) | tagged | unknown_encoding
+pub type Reading = page(Page) | tagged | withdrawn | unknown_encoding
 
-pub fn PageFile.read(self) -> Reading {
+pub fn PageFile.read(self, withdrawn: Set<Text>) -> Reading {
+  claim if succeeds and result is :page(_) { not withdrawn.has(@name) }
+
+  if not withdrawn.has(@name) { return @read_contents() }
+  if @format is :plain { return :withdrawn }
+
+  // A withdrawn page stays out whatever its file has, so one that can't be read stops nothing.
+  reading = @read_contents() catch io.Error(_) { return :withdrawn }
+  if reading is :tagged { :tagged } else { :withdrawn }
+}
+
+fn PageFile.read_contents(self) -> Reading {
   contents = io.read(@path)
   page = extract.page(contents, @format) catch e {
     return match e {

@@ -20,6 +20,8 @@ type Step =
   | publish(Name, List<Letter>)  // a write and then an update
   | retype(Name, List<Key>)  // the same, with spellings that only a loose search forgives
   | retitle(Name)  // moves the page's text into its title or out of it, and then updates
+  | retag(Name)  // gives the page's file a noindex tag, or takes it out
+  | publish_retag(Name)  // the same, and then an update
   | delete(Name)
   | update
   | build
@@ -35,18 +37,27 @@ type Model {
   site: Map<Text, Page> = Map(),
   searched: Map<Text, Page> = Map(),
   withdrawn: Set<Text> = Set(),
+  tagged_on_site: Set<Text> = Set(),
+  tagged: Set<Text> = Set(),  // at the last build or update
 }
 
 fn Model.refresh(edit self) {
   @searched = Map()
+  @tagged = @tagged_on_site
   for name, page in @site {
-    if not @withdrawn.has(name) { @searched[name] = page }
+    if not @is_listed(name) { @searched[name] = page }
   }
 }
 
+fn Model.is_listed(self, name: Str) -> Bool { @withdrawn.has(name) or @tagged.has(name) }
+
 fn Model.write(edit self, name: Name, text: Str, is_title: Bool) {
   @site[name.file] = Page { title: if is_title { text } else { "" }, text }
-  io.save("site/{name.file}", if is_title { "<title>{text}</title>" } else { "<p>{text}" })
+  tag = if @tagged_on_site.has(name.file) { "<meta name=robots content=noindex>" } else { "" }
+  io.save(
+    "site/{name.file}",
+    if is_title { "<title>{text}</title>{tag}" } else { "{tag}<p>{text}" },
+  )
 }
 
 // Takes the step in both the model and the real index.
@@ -57,28 +68,41 @@ fn Model.apply(edit self, step: Step) {
     :retitle(name) => if @site.get(name.file) is some(page) {
       @write(name, page.text, is_title: page.title.is_empty())
     }
+    :retag(name) | :publish_retag(name) => if @site.get(name.file) is some(page) {
+      if @tagged_on_site.has(name.file) {
+        _ = @tagged_on_site.swap_remove(name.file)
+      } else {
+        @tagged_on_site.add(name.file)
+      }
+
+      @write(name, page.text, is_title: not page.title.is_empty())
+    }
     :delete(name) => {
+      _ = @tagged_on_site.swap_remove(name.file)
       _ = @site.swap_remove(name.file)
       io.remove("site/{name.file}")
     }
     :update => {}
     :build => {
-      _ = build("ix", "site")
+      summary = build("ix", "site")
       @refresh()
+      expect summary == Summary { indexed: @searched.size }
     }
-    :withdraw(name) if @searched.has(name.file) or @withdrawn.has(name.file) => {
+    :withdraw(name) if @searched.has(name.file) or @is_listed(name.file) => {
       expect withdraw("ix", only(name)).is_empty()
       _ = @searched.swap_remove(name.file)
       @withdrawn.add(name.file)
     }
     :withdraw(name) => expect withdraw("ix", only(name)) fails WrongName.not_indexed(_)
     :withdraw_ahead(name) => {
-      is_known = @searched.has(name.file) or @withdrawn.has(name.file)
+      is_known = @searched.has(name.file) or @is_listed(name.file)
       expect withdraw("ix", only(name), is_ahead: true)
         == if is_known { [] } else { only(name).keys() }
       _ = @searched.swap_remove(name.file)
       @withdrawn.add(name.file)
     }
+    :restore(name) if @tagged.has(name.file) =>
+      expect restore("ix", only(name)) fails WrongName.tagged(_)
     :restore(name) if @withdrawn.has(name.file) => {
       restore("ix", only(name))
       _ = @withdrawn.swap_remove(name.file)
@@ -87,9 +111,14 @@ fn Model.apply(edit self, step: Step) {
     :merge(kept) => _ = merge("ix", kept)
   }
 
-  if step is :update | :publish(_, _) | :retype(_, _) | :retitle(_) {
-    _ = update("ix", "site")
+  if step is :update | :publish(_, _) | :retype(_, _) | :retitle(_) | :publish_retag(_) {
+    before = copy @searched
+    summary = update("ix", "site")
     @refresh()
+    expect summary == Summary {
+      indexed: @searched.count((name, page) => before.get(name) != page),
+      removed: before.count((name, _) => not @searched.has(name)),
+    }
   }
 }
 
@@ -97,7 +126,7 @@ fn only(name: Name) -> Set<Text> { Set.of([copy name.file]) }
 
 fn Model.check(self, phrases: [Text]) {
   index = folder.open_index("ix")
-  expect index.withdrawn == @withdrawn
+  expect index.withdrawn == @withdrawn and index.tagged == @tagged
   expect index.page_names() == @searched.keys().sorted()
   for name, page in @searched {
     expect index.read_page(index.locate(name) else panic("it's among the names")) == page

@@ -757,8 +757,11 @@ const reads: List<Text> = ["search ix น้ำ", "status ix"]
 
 fn with_work_due(scene: fn()) {
   with_index(() => {
+    write_file("site/draft.html", "{noindex}ร่างน้ำ")
     add_extras()
     write_file("site/new.txt", "น้ำตก")
+    write_file("site/draft.html", "ร่างน้ำ")
+    write_file("site/forest.htm", "{noindex}ป่าต้นน้ำ")
     scene()
   })
 }
@@ -767,6 +770,18 @@ test "whatever fails, the index is the old one or the new one" with scenarios {
   set_time_limit(120s)
   change = each(Change.all)
   with_work_due(() => check_all_or_nothing(change.arguments, reads: reads))
+}
+
+test "an update that only lists a tagged page is all or nothing, and takes its turn"
+    with scenarios {
+  with_index(() => {
+    write_file("site/draft.html", noindex)
+    if each(true, false) {
+      check_all_or_nothing("update ix site", reads: reads)
+    } else {
+      check_concurrent("update ix site", "withdraw ix forest.htm", reads: reads)
+    }
+  })
 }
 
 test "whatever fails, a first build makes a whole index or none" with scenarios {

@@ -29,6 +29,12 @@ def write_page(name, words):
     searched[name] = text
 
 
+def tag_page(name):
+    with open(f"site/{name}", "a", encoding="utf-8") as file:
+        file.write('<meta name="robots" content="noindex">')
+    del searched[name]
+
+
 def scan(text, phrase):
     """Counts the places where the phrase starts and ends between groups."""
     count, at = 0, text.find(phrase)
@@ -77,6 +83,9 @@ for batch in range(3):
     for number in rng.sample(range(1000), 50):
         write_page(f"{number}.html", 300)
     os.remove(f"site/{1000 + batch}.html")
+    for number in range(1200 + 100 * batch, 1300 + 100 * batch):
+        tag_page(f"{number}.html")
+    write_page(f"{1200 + batch}.html", 300)  # This takes its tag out.
     run("update", "ix", "site")
     run("withdraw", "ix", f"{1100 + batch}.html")
     del searched[f"{1000 + batch}.html"], searched[f"{1100 + batch}.html"]
@@ -86,4 +95,5 @@ assert run("merge", "ix", "--extras") == "merged 6 files into one\n"
 check(phrases)
 assert run("merge", "ix") == "merged 2 files into one\n"
 check(phrases)
+assert run("status", "ix").count(" (noindex)\n") == 297
 assert sorted(os.listdir("ix")) == ["000009.segment", "manifest"]

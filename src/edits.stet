@@ -15,6 +15,9 @@ pub type WrongName = not_indexed(Text) | not_withdrawn(Text) | impossible(Text) 
 
 // Replaces all of the index's segments with one, without reading them.
 pub fn build(index_folder: Path, site: Path) -> Summary {
+  claim before Writer.add_page(_, name, _) { sites.gave_page(name) }
+  claim before folder.save_manifest(_, saved) { saved.files.size == 1 }
+
   // A mistyped site shouldn't leave an empty index behind.
   _ = io.list_names(site)
   editor = Editor.open_or_create(index_folder)
@@ -48,38 +51,73 @@ pub fn update(index_folder: Path, site: Path) -> Summary {
   }
 
   claim before folder.save_manifest(_, saved) {
-    last folder.read_manifest returned found and folder.adds_a_file(found, saved)
+    last folder.read_manifest returned some(was)
+      and if folder.write_segment called {
+        folder.adds_a_file(was, saved)
+      } else {
+        saved.files == was.files
+      }
+  }
+
+  // Each page that's searched afterwards came from a file that has just been read, and had no tag.
+  claim before Writer.add_page(_, name, _) { sites.gave_page(name) }
+  claim before Writer.finish(writer) {
+    any Editor.open_index(_, _) returned index {
+      every name: Text {
+        newest(index.catalogs, name) is none or writer.gone.has(name) or sites.gave_page(name)
+      }
+    }
+  }
+
+  claim if succeeds and folder.write_segment never called {
+    any Editor.open_index(_, _) returned index {
+      every name: Text {
+        newest(index.catalogs, name) is none or sites.gave_page(name)
+      }
+    }
+  }
+
+  claim if succeeds {
+    folder.write_segment never called or folder.save_manifest returned _
   }
 
   var editor = Editor.open(index_folder)
   index = editor.open_index(:held)
-  editor.tagged.clear()
   var changed = List<(Text, Page)>(), present = Set<Text>(), unreadable = List<Text>()
+  var tagged = Set<Text>()
   for file in sites.list_pages(site) {
-    invariant every (name, _) in changed { not editor.withdrawn.has(name) }
+    invariant every (name, _) in changed { not editor.withdrawn.has(name) and present.has(name) }
+    invariant every name in present { sites.gave_page(name) }
 
     match take file.read(editor.withdrawn) {
       :page(page) => {
         present.add(file.name)
         if not is_up_to_date(index, file.name, page) { changed.push((file.name, page)) }
       }
-      :tagged => editor.tagged.add(file.name)
+      :tagged => tagged.add(file.name)
       :withdrawn => {}
       :unknown_encoding => unreadable.push(file.name)
     }
   }
 
+  editor.tagged = tagged
   removed = index.page_names().filter(name => not present.has(name))
   if not changed.is_empty() or not removed.is_empty() {
     editor.commit(index.segments.size, (edit writer, edit _) => {
       for (name, page) in changed { writer.add_page(name, page) }
-      for name in removed { writer.mark_gone(name) }
+      hide_all(edit writer, removed)
     })
   } else if editor.tagged != index.tagged {
     editor.save_lists()
   }
 
   Summary { indexed: changed.size, removed: removed.size, unreadable }
+}
+
+fn hide_all(edit writer: Writer, names: [Text]) {
+  claim every name in names { writer.gone.has(name) }
+
+  for name in names { writer.mark_gone(name) }
 }
 
 fn is_up_to_date(index: Index, name: Str, page: Page) -> Bool {
@@ -121,6 +159,10 @@ pub fn withdraw(index_folder: Path, names: Set<Text>, is_ahead: Bool = false) ->
       and folder.adds_a_file(found, saved)
   }
 
+  claim before folder.save_manifest(_, saved) {
+    last folder.read_manifest returned some(was) and saved.tagged == was.tagged
+  }
+
   claim Writer.add_page never called
   claim before Writer.finish(writer) {
     last folder.read_manifest returned found
@@ -151,6 +193,12 @@ pub fn withdraw(index_folder: Path, names: Set<Text>, is_ahead: Bool = false) ->
 
 // Lets the next update or build index the pages. Their old copies stay hidden.
 pub fn restore(index_folder: Path, names: Set<Text>) {
+  claim before folder.save_manifest(_, saved) {
+    last folder.read_manifest returned some(was)
+      and saved.tagged == was.tagged
+      and every name in names { not was.tagged.has(name) }
+  }
+
   claim if succeeds { folder.save_manifest returned _ }
   claim before folder.save_manifest(_, saved) {
     last folder.read_manifest returned some(was) and saved.files == was.files and every name: Text {

@@ -101,5 +101,9 @@ pub fn Index.read_page(self, location: Location) -> Page {
 
 // Returns the names of the pages that are searched.
 pub fn Index.page_names(self) -> List<Text> {
+  claim every name: Text {
+    if versions.newest(@catalogs, name) is not none { result.has(name) }
+  }
+
   versions.mentioned(@catalogs).keys().filter(name => @locate(name) is not none).sorted()
 }

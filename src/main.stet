@@ -68,7 +68,13 @@ fn run(command: Command) -> u8 {
       or last folder.read_manifest returned found and not folder.is_withdrawn(found, name)
   }
 
-  // No command goes round those two, by changing files in a way of its own.
+  // Only a build or an update changes the list of tagged pages.
+  claim before folder.save_manifest(_, saved) {
+    command is :build(_, _) | :update(_, _)
+      or last folder.read_manifest returned some(was) and saved.tagged == was.tagged
+  }
+
+  // No command goes round those three, by changing files in a way of its own.
   claim never uses files except [
     files.read,
     io.lock,

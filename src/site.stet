@@ -24,7 +24,13 @@ fn is_hidden(name: Str) -> Bool { name.starts_with(".") or name.contains("/.") }
 // What a file gives the index: a page, or the reason why it has none.
 pub type Reading = page(Page) | tagged | withdrawn | unknown_encoding
 
+// Whether a file of this name has been read, and gave a page.
+pub spec fn gave_page(name: Str) -> Bool {
+  any PageFile.read(file, _) returned :page(_) { file.name == name }
+}
+
 pub fn PageFile.read(self, withdrawn: Set<Text>) -> Reading {
+  claim if succeeds and extract.page failed extract.Tagged(_) { result is :tagged }
   claim if succeeds and result is :page(_) { not withdrawn.has(@name) }
 
   if not withdrawn.has(@name) { return @read_contents() }

@@ -37,7 +37,7 @@ rain.txt (1 match)
 | `build INDEX SITE` | Indexes the folder SITE afresh, into the folder INDEX. This also mends a damaged index file. |
 | `update INDEX SITE` | Puts new, changed and deleted pages in a small extra file. |
 | `withdraw INDEX PAGE...` | Hides pages, named as a search prints them, even if their files stay on the site. With `--ahead` it also takes names that the index doesn't have, such as an embargoed page's, and says which those were. |
-| `restore INDEX PAGE...` | Lets the next update or build index them again. |
+| `restore INDEX PAGE...` | Lets the next update or build index them again. It refuses a page that has a noindex tag. |
 | `merge INDEX` | Merges the index's files into one. With `--extras` it leaves the main file alone, which is quicker. |
 | `status INDEX` | Counts the pages and files, and lists the withdrawn pages. |
 | `search INDEX PHRASE` | Prints the pages with the most matches first. `--limit N` limits the pages, and `--excerpts N` the excerpts of each (3 by default). With `--loose` it also finds other ways of typing the phrase. |
@@ -46,6 +46,12 @@ A loose search forgives capitals from A to Z, Thai digits, most spaces, เ type
 typed for ำ, and marks that are repeated or out of order. So `pm2.5` finds `PM ๒.๕`, and แห่ง finds
 เเห่ง. Its excerpts keep the page's own spelling. An index from before there was `--loose` refuses
 it until it's built again, and serves everything else as it did.
+
+An HTML page keeps itself out with `<meta name="robots" content="noindex">`, or with `none` for
+`noindex`. A build or an update withdraws it, and `status` lists it as `withdrawn: NAME (noindex)`.
+Take the tag out and the next one puts the page back, unless it was withdrawn by hand too. An older
+index needs only an update to lose its tagged pages. But a program from before this feature can't
+read an index that this one has changed, and calls its manifest damaged.
 
 The exit code is 0 for success, 1 if a search found nothing, 2 for a failure, and 3 if a build or
 an update finished but left out a page whose encoding it couldn't read. It's 101 if the output
@@ -108,8 +114,8 @@ before, and one that was gone stays gone.
 
 **An update passes over a page only if its title and text are the same** as the index's newest copy,
 if the files are sound. That's proved of the comparison, and so is that an update keeps the older
-files. That an update or a build looks at every page, writes each one that it should and hides those
-that were deleted is only tested.
+files. That an update or a build looks at every page, and writes each one that it should, is only
+tested.
 
 **A withdrawn page stays gone.**
 - A withdrawal that succeeds, with `--ahead` or without, has saved each name on the withdrawn list,
@@ -123,6 +129,14 @@ that were deleted is only tested.
 - No build or update indexes a page that's on the list that it read.
 - That the list reads back as it was saved, and that commands take turns with it, is only tested.
 
+**A page that's found to have a noindex tag isn't searched.** Finding the tag is only tested.
+- A build or an update indexes a page only if it has just read a file of that name, and found no tag
+  in it. A build keeps no older file, and an update hides every other page that the index had,
+  including those that were deleted. As above, no merge revives one.
+- No other command changes the list of tagged pages, and `restore` saves nothing if one of its names
+  is on it. That the list has the right pages, and that a page comes back without its tag, is only
+  tested.
+
 **A change takes its steps in a safe order:** write the new file, switch to it, remove the old ones.
 That this survives a crash is only tested.
 
@@ -130,6 +144,9 @@ That this survives a crash is only tested.
 - Whole searches are compared with a separate plain scan: on generated pages, after generated series
   of commands, and with the built program on a site of 2,000 pages. Those series check titles too.
   Loose searches are compared in the same ways.
+- Those series also add and take out noindex tags. Finding a tag is tested on examples, on generated
+  `content`, and after generated badly nested tags. An index that the program wrote before it heeded
+  them is tested to lose its tagged page at the next update.
 - An index that the program wrote before `--loose` is tested to serve the other commands, and to
   refuse a loose search until a build or a full merge.
 - What a search reads is tested by watching its reads, and by spoiling the lists, blocks and pages

@@ -76,63 +76,62 @@ A phrase that repeats itself is slow, since a pair's list is read again for each
 for 100 dots took about 5 s on 2,000 pages of forms with dotted lines.
 
 ## What's proved
-These are about what a command gives or saves. A command that always failed would meet them too, so
-that commands succeed is only tested.
+The proofs are about what a command finds or saves. They rely on these, which are only tested:
+- That commands succeed, and that a build saves an index whenever it reports success.
+- That a build or an update looks at every page, reads the whole of the right file, and stores that
+  file's title and text under the page's name. [REVIEWS.md](REVIEWS.md) has two known bugs in taking
+  the text from HTML, and one of them can hide a noindex tag.
+- Reading names and phrases from the command line, and printing the pages and their excerpts.
+- That a command opens all of the index's files, and that they and the lists of withdrawn and tagged
+  pages read back as they were saved.
+- That a lost or damaged file is noticed, and that commands take turns to change the index.
+
+Below, a *sound* index file is one that has its pages' text, and every position of each pair of
+groups. [src/segment_layout.stet](src/segment_layout.stet) says that in full.
 
 **A search finds exactly what a plain scan does.** [src/plain_scan.stet](src/plain_scan.stet) says
-what a scan finds, and [src/segment_layout.stet](src/segment_layout.stet) what a sound file holds.
+what a scan finds.
 - A group ends just before the next character that isn't an attached mark. Which characters are
   marks is only tested.
-- The bytes that are written for an index file are sound: they have each page that was added, and
-  every position of each pair of groups.
-- If the index's files are sound, a search finds every page whose newest copy has the phrase, once
-  and with just the matches that a plain scan of its text finds. It finds no other page, and no copy
-  that a newer file replaces or hides. The pages are in order of their matches, and then by name.
-- The proof stops at the disk: that the manifest leads back to the files that were written, with
-  the same bytes, is only tested. So are taking the text from a page, tidying the phrase, and
-  printing the pages that were found.
+- Each index file is sound as it's written, and has every page that was added to it.
+- If the files are sound, a search finds each page whose newest copy has the phrase, once, with just
+  the matches that a plain scan finds. It finds no other page, and no old or hidden copy.
+- The pages with the most matches come first, and ties are in order of name.
 
 **A loose search finds exactly what a plain scan of the rewritten pages does.**
 [src/loose_steps.stet](src/loose_steps.stet) gives the five steps.
-- Text is rewritten by just those steps, in order. A character that they don't name, such as a Thai
-  consonant or a tone mark, is in the rewritten text just if it was in the original.
-- All that's proved above holds for the rewritten pages too, and stops in the same places. So no
-  old or hidden copy is found.
-- With `--loose`, the phrase is rewritten, and every file is searched by its loose lists or none is.
-  Without it, the phrase and the pages are compared as they were typed.
-- Where an excerpt's brackets go is only tested.
+- Text is rewritten by just those steps, in order. They never add a Thai consonant or a tone mark
+  that the text lacks, or remove the last of one that it has.
+- All that's proved of a search holds for a loose one, on the rewritten phrase and pages.
+- The phrase and the pages are both rewritten with `--loose`, and neither is without it. That an
+  older index refuses `--loose`, and doesn't give part of the answer, is only tested.
 
 **A search reads only what it needs, and writes no file.**
-- It reads only the lists of the phrase's own pairs (rewritten, if it's loose), and the text of no
-  more pages than `--limit`.
-- From a list's skip table, it picks all the blocks that could continue a match, and no others. That
-  it reads no other block, and only a small part of the dictionary, is only tested.
+- It reads only the lists of the phrase's own pairs, and the text of no more pages than `--limit`.
+  For a phrase of one group, those are all the pairs that start with it.
+- In a list, it picks all the blocks that could continue a match, and no others. That it reads no
+  other block, and only a small part of the dictionary, is only tested.
 
-**A merge changes no page, and revives none.** If the old files are sound, the merged one has the
-title and text of each page's newest copy. With it in their place, the index has the same pages as
-before, and one that was gone stays gone.
+**A merge changes no page, and revives none.** If the old files are sound, the index has the same
+pages afterwards, each with the title and text of its newest copy. A page that was gone stays gone.
 
-**An update passes over a page only if its title and text are the same** as the index's newest copy,
-if the files are sound. That's proved of the comparison, and so is that an update keeps the older
-files. That an update or a build looks at every page, and writes each one that it should, is only
-tested.
+**An update indexes the pages that have changed.** Only two parts of this are proved: if the files
+are sound, its comparison tells rightly whether a page's title or text has changed, and it keeps the
+older files. That it then writes each changed page, and hides none by mistake, is only tested.
 
 **A withdrawn page stays gone.**
-- A withdrawal that succeeds, with `--ahead` or without, has saved each name on the withdrawn list,
-  or found them all there. It keeps the older files, and its own hides each page that wasn't on the
-  list already.
+- After a withdrawal succeeds, with `--ahead` or without, each of its names is on the withdrawn
+  list. It hides each page that wasn't on the list already, and keeps the older files.
 - A withdrawal that's refused for one of its names writes no index file, and saves no list. Which
   names are refused is only tested.
-- No command but `restore` saves a list that lacks a name from the one that it read. `restore` takes
-  off just the names that it's given, and changes no page. Reading those names from the command
-  line is only tested.
-- No build or update indexes a page that's on the list that it read.
-- That the list reads back as it was saved, and that commands take turns with it, is only tested.
+- Only `restore` takes a name off the list. It takes off just the names that it's given, and changes
+  no page.
+- No build or update indexes a page that's on the list.
 
 **A page that's found to have a noindex tag isn't searched.** Finding the tag is only tested.
-- A build or an update indexes a page only if it has just read a file of that name, and found no tag
-  in it. A build keeps no older file, and an update hides every other page that the index had,
-  including those that were deleted. As above, no merge revives one.
+- A build or an update indexes only pages that it has just read and found no tag in.
+- No other page is left over: the index that a build saves has no older file, and an update hides
+  each page that it didn't just read without a tag, including those that were deleted.
 - No other command changes the list of tagged pages, and `restore` saves nothing if one of its names
   is on it. That the list has the right pages, and that a page comes back without its tag, is only
   tested.

@@ -75,3 +75,77 @@ it. None of the slips is in the program.
 - An update writes the unchanged pages, and passes over the changed ones.
 - `withdraw` takes only the first of its names.
 - A build doesn't notice a lost manifest, and so forgets the withdrawals.
+
+## 2027-01-08, second review, of 66f61c7
+
+The code is the same as in the review above, so its two bugs are still open.
+
+### Bugs
+All three are in reading a page's encoding, and each needs an unusual page.
+
+**1. A valid TIS-620 page is left out if its charset is in the body and a `<meta>` has a reference
+such as `&rdquo;`.** Save this in TIS-620:
+
+    <head><meta name="description" content="&ldquo;ข่าว&rdquo;"></head><body><meta charset="tis-620"><p>น้ำท่วม
+
+- Right: `indexed 1 page`, and `search ix น้ำ` finds it. Every byte is valid in TIS-620, and NOTES.md
+  takes a charset that's declared anywhere in the page. The program reads it rightly if the charset
+  is in the head, or if the description has no references.
+- Seen: `indexed 0 pages`, exit code 3, and the untrue warning `it isn't UTF-8, or valid in a charset
+  that it names`. `น้ำ` isn't found. `content="&#3585;"`, which is ก, does the same, but `&copy;`
+  doesn't.
+
+**2. A noindex tag in a `<template>` withdraws a TIS-620 page whose charset is in the body.** Save
+this in TIS-620, as p.html:
+
+    <body><meta charset="tis-620"><template><meta name="robots" content="noindex"></template><p>น้ำท่วม
+
+- Right: it's indexed, and `น้ำ` finds it. A template isn't searched, and the ticket says that a tag
+  in such a part doesn't count. The program gets it right in UTF-8, or with the charset in the head.
+- Seen: `indexed 0 pages`, with exit code 0 and no warning. `status` says
+  `withdrawn: p.html (noindex)`, and `restore` refuses it.
+
+**3. A page in little-endian UTF-32 is misread with no warning, and its noindex tag is missed.**
+Save these with a byte order mark, as Python's `encode("utf-32")` does:
+
+| File | Contents |
+|-|-|
+| p.txt | `น้ำท่วม` |
+| p.html | `<meta name="robots" content="noindex"><p>ลับ` |
+
+- Right: each is read rightly, or else left out with a warning and exit code 3, as NOTES.md says of
+  a page whose encoding can't be read. Big-endian UTF-32 is left out in that way.
+- Seen: each is indexed, with exit code 0. p.txt's text becomes `น ้ ำ ท ่ ว ม`, so `น้ำ` isn't found.
+  `ลับ` finds the tagged p.html, with its markup in the excerpt. By the HTML standard a browser
+  misreads these too, so this matters least.
+
+### For the owner to decide
+- Each new index file gets its mode from the umask, while `manifest` keeps its own. An index whose
+  files were 0600 had all of its text in a 0644 file after an update and a merge. Protect the folder
+  rather than its files.
+- If the disk fails in a change's last steps, the command exits with 2 though the change has been
+  made. README.md says so only of codes 101 and 141. After such a `restore`, the page is off the list.
+- A TIS-620 page whose first `<meta>` says `iso-8859-1` is indexed as garbage with no warning, even
+  if a second says `tis-620`. So is a UTF-8 page with that label and one stray byte.
+- An end tag that a browser ignores still counts as a space, so an exact search for `กระทรวงศึกษา`
+  misses `<p>กระทรวง</div>ศึกษา`. A loose one finds it.
+- Thai that's copied from some PDFs has private characters for its tone marks, such as U+F70A for
+  ◌่. Neither kind of search finds `ป่า` when it's written that way.
+
+### Tried, with no other fault
+- 4,565 runs of the built program, with one system call failing or a signal sent at it: permission
+  denied, a disk error, a disk that's full once or from then on, SIGINT and SIGTERM. They covered
+  each file operation of a build, an update, a withdrawal, a restore, both merges and a search. The
+  index was always the old one or the new, and always the new after exit code 0. Repeating a change
+  that hadn't been made always made it. The errors were injected by strace.
+- 60,000 pages of random, badly nested markup and broken `<meta>` tags, each in UTF-8 and in TIS-620
+  with its charset in the body. None panicked, and the two gave the same text. They had no noindex
+  tags, and none of the references of bug 1.
+- About 30 ways to name a charset, each byte above 0x7F in TIS-620, whether each of about 125
+  elements parts words, and about 50 more pages of odd markup.
+- About 30 pages made to be slow, each with 200,000 or more repeats. The slowest build took 4 s.
+- 100,000 pages, with 50,000 withdrawn and restored at once, and then 700 extra files. No command
+  took over 2 s.
+- Phrases that look like options, huge limits, swapped arguments, a pipe or a folder that's named
+  like a page, a lost index file, and output that's closed or full.
+- Not tried: a real power cut, and a real browser.

@@ -601,6 +601,35 @@ test "a tagged page that's withdrawn by hand too stays out without its tag, unti
   })
 }
 
+test "a tracking snippet doesn't lose the rest of its page" with scenarios {
+  snippet = `<noscript><iframe src="ns.html"/></noscript>`
+  files = [
+    ("site/news.html", "<title>ข่าว</title><body>{snippet}<p>ประกาศผลสอบ"),
+    ("site/draft.html", "<title>รายชื่อลับ</title><body>{snippet}{noindex}"),
+    ("site/js.html", "<body>{snippet}<script>s=\"<iframe></iframe>รหัสลับ\"</script>"),
+    ("site/note.html", "<body><noscript>โปรดเปิดสคริปต์<!-- x </noscript><p>ผลสอบรอบสอง"),
+    (
+      "site/style.html",
+      `<body><noscript><style>p{}</NOSCRIPT><p>ผลสอบรอบสาม<noscript><iframe></noscript><p>ผลสอบซ่อม`,
+    ),
+    ("site/inside.html", "<head><noscript>{noindex}</noscript></head><p>ผลสอบลับ"),
+    ("site/map.html", `<p>แผนที่<iframe src="map.html"/><p>ผลสอบ`),
+  ]
+
+  scenarios.run(main, autostart: false, files: files.map(x => (x.0, x.1.bytes)), () => {
+    expect run_command("build ix site") == CommandResult { stdout: "indexed 5 pages\n" }
+    expect run_command("search ix ผลสอบ") == CommandResult {
+      stdout: "style.html (2 matches)\n  [ผลสอบ]รอบสาม [ผลสอบ]ซ่อม\n"
+        + "news.html (1 match) ข่าว\n  ข่าว ประกาศ[ผลสอบ]\n"
+        + "note.html (1 match)\n  โปรดเปิดสคริปต์ [ผลสอบ]รอบสอง\n",
+    }
+
+    expect run_command("search --loose ix ลับ") == CommandResult { exit_code: 1 }
+    expect run_command("status ix").stdout
+      == "5 pages in 1 file\nwithdrawn: draft.html (noindex)\nwithdrawn: inside.html (noindex)\n"
+  })
+}
+
 // Leaves ix with a main file and two extra ones, which replace one page and withdraw another.
 fn add_extras() {
   write_file("site/forest.htm", "ป่าต้นน้ำ")

@@ -62,6 +62,7 @@ type Part =
   | left_open(Enclosure, Drawing, DrawingCode, next: Unseen)
   | kept_open(FalseEnd, Drawing)
   | html_in_drawing(List<Part>)
+  | noscript(Unclosed)
 
 table Drawing | opening: Str            | closing: Str {
   svg         | "<svg><text>"           | "</svg>"
@@ -128,6 +129,33 @@ table FalseEnd        | opening: Str         | end: Str  | rest: Str {
   outside_cell        | "<div><table><td>"   | "</div>"  | "</table></div>"
 }
 
+// What may be left open in a <noscript>.
+table Unclosed | source: Str {
+  nothing      | ""
+  frame        | "<iframe>ลับ"
+  slash_frame  | "<iframe/>ลับ"
+  style        | "<style>ลับ</noscripts>ลับ"
+  script       | "<script><!--<script>ลับ"
+  noembed      | "<noembed>ลับ"
+  noframes     | "<noframes>ลับ"
+  template     | "<template>ลับ"
+  comment      | "<!-- ลับ"
+  instruction  | "<?ลับ"
+  start_tag    | "<template ลับ"
+  end_tag      | "</a ลับ"
+  attribute    | "<img alt='ลับ>"
+  title        | "<title>ก"
+  textarea     | "<textarea>ก"
+  xmp          | "<xmp>ก"
+  plaintext    | "<plaintext>ก"
+  formatting   | "<b><a>ก"
+  cell         | "<table><td>ก"
+  drawing      | "<object><svg><style>ลับ"
+  cdata        | "<svg><![CDATA[ก"
+  in_drawing   | "<svg><foreignObject>ก"
+  another      | "<noscript>ก<iframe>"
+}
+
 // If this were read as part of a drawing, the tags inside it would end it early.
 fn Unseen.source(self) -> Text { "<{@name}>ลับ<p></template>ลับ</{@name}>" }
 
@@ -145,6 +173,7 @@ fn source_of(parts: [Part]) -> Text {
         + "<script/>ก{drawing.closing}{outer.rest}"
       :html_in_drawing(inside) =>
         "<svg><foreignObject><main>{source_of(inside)}</main></foreignObject><script/>ก</svg>"
+      :noscript(inside) => "<noscript>ก{inside.source}</noscript>"
     })
     .join("")
 }
@@ -269,6 +298,48 @@ test "a noindex tag counts after any parts of a page, unless they're all in a te
 ) {
   expect is_tagged("{source_of(parts)}{noindex}")
   expect not is_tagged("<template>{source_of(parts)}{noindex}</template>")
+}
+
+test "nothing in a <noscript> changes how the rest of the page is read" (
+  outer: Enclosure,
+  tags: List<(Bool, TagName)>,
+  unclosed: List<Unclosed>,
+  parts: List<Part>,
+) {
+  inside = tags.map(((is_end, n)) => "<{if is_end { "/" } else { "" }}{tag_names[n]}>").join("")
+    + unclosed.map(part => part.source).join("")
+  end = each("</noscript>", "</NoScript\n>", "</noscript/ a='>ลับ'>")
+  opening = "{outer.opening}<noscript>{inside}{end}"
+
+  // The drawing ends only if the element around the <noscript> is still open.
+  rest = "ข<svg>{outer.end}{Unseen.script.source()}{outer.rest}{source_of(parts)}"
+  expect text_of(opening + rest).replace(" ", "").cut_text("ข").1 == "ก".repeat(rest.count("ก"))
+  expect is_tagged("{opening}{noindex}")
+}
+
+test "what's left open in a <noscript> ends with it, and its text and noindex tag count" {
+  inside = each(Unclosed.all)
+  expect_what_a_browser_shows([:noscript(inside), :unseen(:script)])
+  expect is_tagged("<noscript>{inside.source}</noscript>{noindex}")
+  expect is_tagged("<noscript>{noindex}{inside.source}</noscript>")
+}
+
+test "a tag that lacks its > ends with its <noscript>" {
+  expect is_tagged(`<noscript><meta name="robots" content="noindex"</noscript>`)
+  expect text_of("<noscript>ก<br </noscript>ข") == "ก ข"
+  expect text_of("<noscript>ก</></noscript>ข") == "กข"
+}
+
+test "a tag in a <noscript> closes nothing outside it" {
+  expect text_of("ก<template><noscript></template>ลับ</noscript>{noindex}ลับ</template>ข") == "กข"
+  expect text_of("<div><noscript><svg></div>{Unseen.script.source()}ก</noscript>") == "ก"
+}
+
+test "only a real <noscript> that has an end tag ends what's in it" {
+  expect text_of("<noscript>ก<noscript>ข<iframe>ลับ</noscript") == "กข"
+  expect text_of("ก<iframe/><noscript></noscript>ลับ") == "ก"
+  opening = each("", "<!--<noscript>-->", "<script><noscript></script>", "<svg><noscript>")
+  expect text_of("{opening}ก<!-- </noscript>ลับ -->ข") == "กข"
 }
 
 test "a noindex tag is found in any encoding that can be read" {

@@ -10,6 +10,8 @@ PAGES = {
     "drawing.html": "<svg>" + "<g>" * COUNT + "</a>" * COUNT,
     "reopened.html": "<div>" * COUNT + "<b>" * COUNT + "</div><br>" * COUNT,
     "drawings.html": "<a><svg></a>" * COUNT,
+    "noscripts.html": "<div>" * COUNT + "<noscript><b><iframe></noscript>" * COUNT,
+    "endless.html": "<noscript></a>" * COUNT,
 }
 
 
@@ -23,5 +25,5 @@ for name, opening in PAGES.items():
     with open(f"site/{name}", "w", encoding="utf-8") as file:
         file.write(opening + ENDING)
 
-assert run("build", "ix", "site") == "indexed 4 pages\n"
+assert run("build", "ix", "site") == "indexed 6 pages\n"
 assert run("search", "ix", "ข่าว") == "".join(f"{name} (1 match)\n  [ข่าว]\n" for name in sorted(PAGES))

@@ -24,7 +24,10 @@
 12. A loose search never gives part of the answer, even on an index that an older program made.
 13. A page that had a noindex tag at the last build or update is never found, by either kind of
     search, whatever has been merged since.
-14. A site that has never had such a tag gives every answer as it did before tags were heeded.
+14. A site that has never had such a tag gives every answer as it did before tags were heeded,
+    except where the rules for a `<noscript>` now read a page differently.
+15. Nothing that's left open inside a `<noscript>` hides the text or the noindex tag after its end,
+    or exposes a script there.
 
 ## Other rules
 - A page's text is its title and what's between its tags. Attributes, comments, scripts, styles,
@@ -32,6 +35,10 @@
 - A drawing (SVG or MathML) that's left open ends at the end tag of an element around it. Where a
   browser leaves it open, so do we: at `</body>`, at `</form>`, and at an end tag that closes
   nothing, like the last in `<span><div><svg></span>`.
+- Whatever starts inside a `<noscript>` ends at the next `</noscript>`, even a comment, a script or
+  a tag that lacks its `>`, and no tag there closes an element outside it. Its text and its noindex
+  tags count. A `<noscript>` that never ends, or that's part of a drawing, is an ordinary element.
+- Outside a `<noscript>`, an `<iframe>` with no end tag hides the rest of the page, even with a slash.
 - The edge of a paragraph, a cell or another block counts as a space, and inline markup doesn't.
 - In pages and phrases alike, a run of spaces or control characters is one space, none counts at
   either end, and invisible characters such as the zero-width space are dropped.

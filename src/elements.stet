@@ -2,31 +2,63 @@
 // That decides what's hidden, and where a drawing (SVG or MathML) ends. In a drawing, what's inside
 // a script is markup, so to miss its end is to misread all the scripts after it.
 import html
+import html/scan
 
 // Passes on each token, and whether a browser shows what comes straight after it.
 pub fn each_token(source: Str, visit: fn(html.Token, Bool)) {
-  var open = OpenElements {}, rest = source, tokens = html.tokenizer(source)
+  var open = OpenElements {}
+  open.follow(source, visit)
+}
+
+fn OpenElements.follow(edit self, source: Str, visit: fn(html.Token, Bool)) {
+  var rest = source, tokens = html.tokenizer(source)
+  var can_noscript_end = true  // If one has no end tag, nor has any after it.
   loop {
-    if open.is_in_drawing() and rest[tokens.position..].strip_prefix("<![CDATA[") is some(inside) {
+    next = rest[tokens.position..]
+    if @is_in_drawing() and next.strip_prefix("<![CDATA[") is some(inside) {
       (text, after) = inside.cut_text("]]>")
-      visit(:text(text), open.is_shown())
+      visit(:text(text), @is_shown())
       rest = after else ""
       tokens = html.tokenizer(rest)
       continue
     }
 
-    var token = tokens.next() else return
-    if edit token is :start(tag) { tag.foreign = open.start(tag) }
-    if token is :end(name) { open.end(name) }
-    visit(token, open.is_shown())
+    var token = tokens.next() else @unfinished_tag(next) else return
+    if edit token is :start(tag) { tag.foreign = @start(tag) }
+    if token is :end(name) { @end(name) }
+    visit(token, @is_shown())
 
-    // The tokenizer can miss a drawing's end, so a new one takes over after each tag that starts a
-    // drawing or is in one. It then never knows that it's in one, or takes <script> there for HTML.
-    if token is :start(tag) and (tag.foreign or tag.name is "svg" | "math") {
+    :start(tag) = token else continue
+    if tag.foreign or tag.name is "svg" | "math" {
+      // The tokenizer can miss a drawing's end, so a new one takes over after each tag that starts
+      // a drawing or is in one. It never knows that it's in one, or takes <script> there for HTML.
       rest = rest[tokens.position..]
       tokens = html.tokenizer(rest)
+    } else if tag.name == "noscript" and can_noscript_end {
+      end = scan.raw_text_end(rest, tokens.position, "noscript")
+      can_noscript_end = end < rest.size
+      if can_noscript_end {
+        @follow_noscript(rest[tokens.position..end], visit)
+        rest = rest[end..]
+        tokens = html.tokenizer(rest)
+      }
     }
   }
+}
+
+// A browser that runs scripts skips to the end tag, so what's inside leaves the same elements open.
+fn OpenElements.follow_noscript(edit self, inside: Str, visit: fn(html.Token, Bool)) {
+  @noscript_depth = @stack.size - 1
+  @follow(inside, visit)
+  @close_from(@noscript_depth + 1)
+  @to_reopen.clear()
+  @noscript_depth = 0
+}
+
+// A start tag that lacks its > ends with its <noscript>, but is dropped at the end of the page.
+fn OpenElements.unfinished_tag(self, source: Str) -> html.Token? {
+  if @noscript_depth == 0 or scan.markup_at(source, 0) is not :start_tag { return none }
+  html.tokens("{source}>").first()
 }
 
 type Language = html | svg | math
@@ -118,6 +150,7 @@ type OpenElements {
   html_depths: Map<Text, Size> = Map(),  // of the innermost HTML element of each name
   drawing_depths: Map<Text, Size> = Map(),  // and the same for the elements of drawings
   to_reopen: List<Text> = [],  // formatting, such as <b>, that was closed before its own end tag
+  noscript_depth: Size = 0,  // of the <noscript> that no tag may close yet, or else 0
 }
 
 fn OpenElements.current(self) -> read Element { @stack[@stack.size - 1] }
@@ -224,9 +257,12 @@ fn OpenElements.end_html(edit self, name: Str) {
     _ = @to_reopen.remove(at)
   } else if @find(name, kind.stopped_by) is some(depth) {
     // A block that's inside it stays open, so it may stay in the stack, where nothing can name it.
-    @html_depths[name] = @stack[depth].namesake
-    @stack[depth].name = ""
-    @stack[depth].kind = :phrase
+    if depth > @noscript_depth {
+      @html_depths[name] = @stack[depth].namesake
+      @stack[depth].name = ""
+      @stack[depth].kind = :phrase
+    }
+
     @close_from(max(depth, @current().walls[Int(Firmness.wrapper)] + 1))
   }
 }
@@ -250,7 +286,7 @@ fn OpenElements.close(edit self, name: Str, stopped_by: Firmness?) {
 }
 
 fn OpenElements.close_from(edit self, depth: Int) {
-  while @stack.size > depth {
+  while @stack.size > max(depth, @noscript_depth + 1) {
     element = @pop()
 
     // Formatting doesn't outlast its cell, and the standard reopens at most three alike.

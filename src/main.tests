@@ -630,6 +630,44 @@ test "a tracking snippet doesn't lose the rest of its page" with scenarios {
   })
 }
 
+test "a robots tag withdraws its page however it's punctuated, unless it's only about pictures"
+    with scenarios {
+  files = [
+    ("site/semicolon.html", `<meta name="robots" content="noindex;nofollow"><p>ร่างงบประมาณ`),
+    ("site/slash.html", `<meta name=robots content=noindex/><p>ร่างงบประมาณ`),
+    ("site/space.html", `<meta name="robots " content="noindex"><p>ร่างงบประมาณ`),
+    ("site/colon.html", `<meta name="robots" content="googlebot: noindex"><p>ร่างงบประมาณ`),
+    (
+      "site/both.html",
+      `<meta name="robots" content="max-image-preview: none; NONE"><p>ร่างงบประมาณ`,
+    ),
+    ("site/photo.html", `<meta name="robots" content="max-image-preview: none"><p>ภาพแถลงงบประมาณ`),
+    (
+      "site/chart.html",
+      `<meta name="robots" content="index, max-image-preview :  NONE"><p>กราฟงบประมาณ`,
+    ),
+  ]
+
+  scenarios.run(main, autostart: false, files: files.map(x => (x.0, x.1.bytes)), () => {
+    expect run_command("build ix site") == CommandResult { stdout: "indexed 2 pages\n" }
+    expect run_command("status ix").stdout
+      == "2 pages in 1 file\nwithdrawn: both.html (noindex)\nwithdrawn: colon.html (noindex)\n"
+        + "withdrawn: semicolon.html (noindex)\nwithdrawn: slash.html (noindex)\n"
+        + "withdrawn: space.html (noindex)\n"
+
+    write_file(
+      "site/both.html",
+      `<meta name="robots" content="max-image-preview: none; nofollow"><p>งบประมาณฉบับจริง`,
+    )
+    write_file("site/chart.html", `<meta content=none name=robots/><p>กราฟงบประมาณ`)
+    expect run_command("update ix site")
+      == CommandResult { stdout: "indexed 1 page, and removed 1\n" }
+    expect run_command("search ix งบประมาณ") == CommandResult {
+      stdout: "both.html (1 match)\n  [งบประมาณ]ฉบับจริง\nphoto.html (1 match)\n  ภาพแถลง[งบประมาณ]\n",
+    }
+  })
+}
+
 // Leaves ix with a main file and two extra ones, which replace one page and withdraw another.
 fn add_extras() {
   write_file("site/forest.htm", "ป่าต้นน้ำ")

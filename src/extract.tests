@@ -252,23 +252,67 @@ test "other tags don't keep a page out" {
   )
 }
 
-table ContentPiece | text: Str | is_gap: Bool {
-  noindex          | "noindex" | false
-  upper            | "NONE"    | false
-  no               | "No"      | false
-  index            | "index"   | false
-  semicolon        | ";"       | false
-  comma            | ","       | true
-  space            | " "       | true
-  line_break       | "\r\n\t"  | true
+type Role = letters | punctuation | space
+
+// Pieces of an attribute's value.
+table Piece  | text: Str | role: Role {
+  noindex    | "noindex" | :letters
+  upper      | "NONE"    | :letters
+  no         | "No"      | :letters
+  index      | "index"   | :letters
+  colon      | ":"       | :letters
+  semicolon  | ";"       | :punctuation
+  comma      | ","       | :punctuation
+  slash      | "/"       | :punctuation
+  space      | " "       | :space
+  line_break | "\r\n\t"  | :space
+  no_break   | "&nbsp;"  | :space
 }
 
-test "a tag counts just if noindex or none is a whole word of its content" (
-  pieces: List<ContentPiece>,
+fn value_of(pieces: [Piece]) -> Text { pieces.map(piece => piece.text).join("") }
+
+fn expect_content_heeded(pieces: [Piece]) {
+  var asks_to_stay_out = false, at = 0
+  for word in pieces.split_where(piece => piece.role is not :letters) {
+    follows_colon = pieces[..at].last_where(piece => piece.role is not :space) is some(:colon)
+    if value_of(word) is "noindex" | "Noindex" or (word is [:upper] and not follows_colon) {
+      asks_to_stay_out = true
+    }
+
+    at += word.size + 1
+  }
+
+  expect is_tagged("<meta name=robots content='{value_of(pieces)}'>") == asks_to_stay_out
+}
+
+test "a tag counts just if a whole word of its content is noindex, or none after no colon" (
+  pieces: List<Piece>,
 ) {
-  words = pieces.split_where(piece => piece.is_gap).map(run => run.map(x => x.text).join(""))
-  expect is_tagged("<meta name=robots content='{pieces.map(piece => piece.text).join("")}'>")
-    == words.any(word => word is "noindex" | "Noindex" | "NONE")
+  expect_content_heeded(pieces)
+}
+
+test "what stands around noindex or none decides whether it counts" {
+  word = each(Piece.noindex, Piece.upper)
+  first = each(Piece.all)
+  for second in Piece.all {
+    for third in Piece.all {
+      for last in Piece.all { expect_content_heeded([first, second, third, word, last]) }
+    }
+  }
+}
+
+test "a tag counts just if its name is robots, between any spaces and slashes" {
+  outer = each(Piece.all)
+  inner = each(Piece.all)
+  is_padding = [outer, inner].all(piece => piece is :slash or piece.role is :space)
+  padding = value_of([outer, inner])
+  for name in ["{padding}Robots", "robots{padding}", "{padding}ROBOTS{padding}"] {
+    expect is_tagged("<meta name='{name}' content=noindex>") == is_padding
+  }
+
+  for name in [padding, "ro{padding}bots", "robots{padding}robots", "{padding}ro&shy;bots"] {
+    expect not is_tagged("<meta name='{name}' content=noindex>")
+  }
 }
 
 test "a noindex tag counts wherever a browser would show text" {

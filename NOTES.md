@@ -79,10 +79,13 @@
   file that's renamed.
 - A page that's withdrawn by hand stays out even if its file changes. Builds and updates only look
   in that file for a noindex tag. If they can't read it, they take it to have none, with no warning.
-- A noindex tag is a `<meta>` anywhere in an HTML page, whose `name` is just `robots` and whose
-  `content`, split at commas and spaces, has the word `noindex` or `none`, in any case of letters.
+- A noindex tag is a `<meta>` anywhere in an HTML page, whose `name` is `robots` and whose `content`
+  has the word `noindex` or `none`, in any case of letters. Spaces and slashes at either end of
+  `name` don't matter, and `content` is split at commas, semicolons, slashes and spaces.
   Spaces are as in a page's text, so a line break is one. A tag in a part that isn't searched
   doesn't count, and a page whose encoding can't be read is left out as any other is.
+- `none` doesn't count if it follows a colon with only spaces between. `googlebot: noindex` counts,
+  but `googlebot:noindex` is one word, and doesn't.
 - A build or an update withdraws a tagged page with no warning, and doesn't count it as indexed. An
   update counts it as removed if it was indexed until then. The next one puts it back if the tag is
   out, or takes it off the list if its file is gone. Other commands go by what the last one saw.

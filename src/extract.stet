@@ -88,9 +88,27 @@ fn html_page(source: Str) -> Page {
 }
 
 fn is_noindex(tag: html.Tag) -> Bool {
-  if tag.name != "meta" or tag.get("name")?.lower_ascii() != "robots" { return false }
-  content = tag.get("content") else return false
-  tidy(content).lower_ascii().replace(",", " ").words().any(word => word is "noindex" | "none")
+  tag.name == "meta"
+    and tag.get("name") is some(name)
+    and is_robots(name)
+    and tag.get("content") is some(content)
+    and forbids_indexing(content)
+}
+
+const name_padding = ascii_set(" /")
+const content_gaps = ascii_set(" /,;")
+
+fn is_robots(name: Str) -> Bool {
+  lower = name.lower_ascii()
+  (before, some(after)) = lower.cut_text("robots") else return false
+  tidy(before + after).trim_chars(name_padding).is_empty()
+}
+
+fn forbids_indexing(content: Str) -> Bool {
+  // After a colon, none is a setting's value, as in "max-image-preview: none", so it joins that
+  // word.
+  words = tidy(content).lower_ascii().replace(": none", ":none")
+  words.split_in(content_gaps).any(word => word is "noindex" | "none")
 }
 
 fn separates_words(element: Str) -> Bool {

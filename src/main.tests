@@ -5,6 +5,7 @@ import server/scenarios {
   CommandResult, main_host, check_all_or_nothing, check_concurrent, read_file, read_file_bytes,
   remove_file, run_command, write_file,
 }
+import ./tis_620
 
 // Runs a test's commands on a machine that has a small site, and its index in ix.
 fn with_index(scene: fn()) {
@@ -665,6 +666,34 @@ test "a robots tag withdraws its page however it's punctuated, unless it's only 
     expect run_command("search ix งบประมาณ") == CommandResult {
       stdout: "both.html (1 match)\n  [งบประมาณ]ฉบับจริง\nphoto.html (1 match)\n  ภาพแถลง[งบประมาณ]\n",
     }
+  })
+}
+
+const late_charset = `<body><meta charset="tis-620">`
+
+fn expect_read_in_tis_620(opening: Str) {
+  write_file("site/p.html", tis_620.encode("{opening}<p>น้ำท่วม"))
+  expect run_command("build ix site") == CommandResult { stdout: "indexed 1 page\n" }
+  expect run_command("search ix น้ำ") == CommandResult { stdout: "p.html (1 match)\n  [น้ำ]ท่วม\n" }
+}
+
+test "a charset in the body wins over an XML declaration" with scenarios {
+  declaration = "<?xml version=\"1.0\" encoding=\"{each("iso-8859-1", "utf-8")}\"?>"
+  scenarios.run(main, autostart: false, () => {
+    expect_read_in_tis_620("{declaration}<html>{late_charset}")
+  })
+}
+
+test "a tag in a template doesn't withdraw a page whose charset is in its body" with scenarios {
+  scenarios.run(main, autostart: false, () => {
+    expect_read_in_tis_620("{late_charset}<template>{noindex}</template>")
+  })
+}
+
+test "a reference in a <meta> doesn't lose a page whose charset is in its body" with scenarios {
+  description = "<meta name=\"description\" content=\"{each("&ldquo;ข่าว&rdquo;", "&#3585;")}\">"
+  scenarios.run(main, autostart: false, () => {
+    expect_read_in_tis_620("<head>{description}</head>{late_charset}")
   })
 }
 

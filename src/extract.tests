@@ -1,3 +1,5 @@
+import ./tis_620
+
 fn text_of(source: Str) -> Text { page(source.bytes, :html).text }
 
 test "pages are known by their extensions" {
@@ -450,6 +452,103 @@ test "a page is read in the charset that it names, wherever it names it" (openin
     == Page { title: "", text: "น้ำน้ำ" }
   expect page(concat([opening, water]), :html) fails UnknownEncoding {}
   expect page(concat([opening, label, water]), :plain) fails UnknownEncoding {}
+}
+
+table Declaration | source: Str {
+  absent          | ""
+  bare            | `<?xml version="1.0"?>`
+  latin           | `<?xml version="1.0" encoding="iso-8859-1"?>`
+  utf8            | "\n<?xml version='1.0' encoding='utf-8'?>"
+  thai            | `<?xml version="1.0" encoding="tis-620"?>`
+}
+
+table ThaiLabel | source: Str {
+  short         | "<meta charset=tis-620>"
+  slash         | "<meta charset=TIS-620/>"
+  long          | `<META HTTP-EQUIV="Content-Type" CONTENT="text/html; charset=windows-874">`
+  quoted        | `<meta http-equiv=content-type content='text/html; charset="tis-620"'>`
+  described     | `<meta content="&ldquo;ข่าว&rdquo; >" ข่าว=ก charset="tis-620">`
+  tagged        | "<meta charset=tis-620 name=robots content=noindex>"
+  template      | "<template><meta charset=tis-620 name=robots content=noindex></template>"
+  noscript      | "<noscript><meta charset=tis-620><iframe></noscript>"
+}
+
+// None of these names a known charset.
+table Filler  | source: Str {
+  head        | "<html><head>"
+  body        | "<body>"
+  title       | "<title>ข่าว &ndash; ๒๕๗๐</title>"
+  description | `<meta name="description" content="&ldquo;ข่าว&rdquo; &#3585; charset=utf-8">`
+  tagged      | `<meta name="robots" content="ข่าว&nbsp;noindex">`
+  untagged    | `<meta name="robots" content="noindexภ &#3616;none">`
+  template    | "<template><meta name=robots content=noindex></template>"
+  comment     | "<!-- <meta charset=utf-8> -->"
+  script      | "<noscript><style></noscript><script>'</style><meta charset=utf-8>'</script>"
+  misspelled  | "<meta charset=tis-602>"
+  unknown     | "<meta charset=unknown><meta http-equiv=content-type content='charset=X-Unknown'>"
+}
+
+type Stretch = filler(Filler) | part(Part)
+
+fn markup_of(stretches: [Stretch]) -> Text {
+  stretches
+    .map(stretch => match stretch {
+      :filler(filler) => copy filler.source
+      :part(part) => source_of([part])
+    })
+    .join("")
+}
+
+// The words that are added keep the page from being valid UTF-8 by chance.
+fn expect_same_as_in_utf8(opening: Str) {
+  source = "{opening}<p>น้ำท่วม"
+  contents = tis_620.encode(source)
+  expect decode(contents, :html) == source
+  if is_tagged(source) {
+    expect page(contents, :html) fails Tagged {}
+  } else {
+    expect page(contents, :html) == page(source.bytes, :html)
+  }
+}
+
+test "a page in TIS-620 that names its charset is read as the same page in UTF-8 is" (
+  declaration: Declaration,
+  before: List<Stretch>,
+  label: ThaiLabel,
+  after: List<Stretch>,
+) {
+  expect_same_as_in_utf8("{declaration.source}{markup_of(before)}{label.source}{markup_of(after)}")
+  expect_same_as_in_utf8("{Declaration.thai.source}{markup_of(before)}")
+}
+
+test "the first tag that names a known charset wins, in the head or the body" {
+  declaration = each(Declaration.all)
+  label = each(ThaiLabel.all)
+  for filler in Filler.all {
+    for place in ["<head>", "<body>"] {
+      expect_same_as_in_utf8(
+        "{declaration.source}{filler.source}{place}{label.source}<meta charset=iso-8859-1>"
+      )
+    }
+  }
+}
+
+test "an XML declaration serves just if no tag names a known charset" {
+  opening = "{Declaration.thai.source}{each("", "<body>")}{each(Filler.all).source}"
+  expect_same_as_in_utf8(opening)
+  expect decode(tis_620.encode("{opening}<meta charset=iso-8859-1>น้ำ"), :html).ends_with(">¹éÓ")
+  expect page(tis_620.encode("{opening}<meta charset=utf-8>น้ำ"), :html) fails UnknownEncoding {}
+}
+
+test "a byte order mark wins over a tag" {
+  rest = tis_620.encode("{each("<head>", "<body>")}<meta charset=tis-620>น้ำท")
+  expect page(concat(["\u{feff}", rest]), :html) fails UnknownEncoding {}
+  start = utf16([0xfeff, 0x0e01], each(ByteOrder.all))
+  expect page(start + rest, :html).text.starts_with("ก")
+}
+
+test "a charset still serves if a title that's left open has swallowed its tag" {
+  expect_same_as_in_utf8("{each(Declaration.all).source}<title/><meta charset=tis-620><body>")
 }
 
 test "a plain file may be in UTF-16 if it has a byte order mark" {

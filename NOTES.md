@@ -23,11 +23,13 @@
 11. An excerpt is always the page's own text, with brackets around just what matched.
 12. A loose search never gives part of the answer, even on an index that an older program made.
 13. A page that had a noindex tag at the last build or update is never found, by either kind of
-    search, whatever has been merged since.
+    search, whatever has been merged since. No other page is withdrawn for a tag.
 14. A site that has never had such a tag gives every answer as it did before tags were heeded,
-    except where the rules for a `<noscript>` now read a page differently.
+    except where the rules for a `<noscript>` or a charset now read a page differently.
 15. Nothing that's left open inside a `<noscript>` hides the text or the noindex tag after its end,
     or exposes a script there.
+16. A page in TIS-620 that names its charset, in its head or its body, gives the same answers as that
+    page in UTF-8. The one exception is a page whose bytes are valid UTF-8 by chance.
 
 ## Other rules
 - A page's text is its title and what's between its tags. Attributes, comments, scripts, styles,
@@ -71,6 +73,9 @@
   UTF-16 with no byte order mark.
 - Otherwise a file that's valid UTF-8 is read as that, whatever its `<meta>` says. Any other needs a
   byte order mark or, in HTML, a charset that's declared anywhere in it. Encodings are never guessed.
+- A byte order mark wins, then the first `<meta>` that names a known charset, even in a template,
+  and then an XML declaration. `unknown` isn't a known charset. A `<meta>` that's only text, as in a
+  `<title>` that's left open, serves just if it's before the body and no real tag names a charset.
 - A page whose encoding can't be read is left out, and its old copy is no longer searched. A file
   or folder that can't be read at all fails the command, which then changes nothing.
 - An update compares titles and text as they're spelled, not dates, and writes no file if nothing

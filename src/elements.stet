@@ -4,13 +4,14 @@
 import html
 import html/scan
 
-// Passes on each token, and whether a browser shows what comes straight after it.
-pub fn each_token(source: Str, visit: fn(html.Token, Bool)) {
+// Passes on each token, and whether a browser shows what comes straight after it. To stop early,
+// make `visit` fail.
+pub fn each_token<E>(source: Str, visit: fn(html.Token, Bool) fails E) {
   var open = OpenElements {}
   open.follow(source, visit)
 }
 
-fn OpenElements.follow(edit self, source: Str, visit: fn(html.Token, Bool)) {
+fn OpenElements.follow<E>(edit self, source: Str, visit: fn(html.Token, Bool) fails E) {
   var rest = source, tokens = html.tokenizer(source)
   var can_noscript_end = true  // If one has no end tag, nor has any after it.
   loop {
@@ -47,7 +48,7 @@ fn OpenElements.follow(edit self, source: Str, visit: fn(html.Token, Bool)) {
 }
 
 // A browser that runs scripts skips to the end tag, so what's inside leaves the same elements open.
-fn OpenElements.follow_noscript(edit self, inside: Str, visit: fn(html.Token, Bool)) {
+fn OpenElements.follow_noscript<E>(edit self, inside: Str, visit: fn(html.Token, Bool) fails E) {
   @noscript_depth = @stack.size - 1
   @follow(inside, visit)
   @close_from(@noscript_depth + 1)

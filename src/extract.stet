@@ -3,14 +3,11 @@ import html
 import unicode
 import extra/mime
 import html/appearance
-import html/editing
+import ./charsets
 import ./elements
 import ./segment { Page }
 
-pub table Format | content_type: Str {
-  html           | "text/html"
-  plain          | "text/plain"
-}
+pub type Format = html | plain
 
 // A file isn't UTF-8, and either names no other encoding or isn't valid in the one that it names.
 pub data UnknownEncoding {}
@@ -47,21 +44,10 @@ fn decode(contents: [u8], format: Format) -> Text {
 fn looks_like_thai_utf16(contents: [u8]) -> Bool { contents.is_ascii() and contents.has(0x0e) }
 
 fn decode_as_labeled(contents: [u8], format: Format) -> Text {
-  mime.decode_web_page_strict(contents, format.content_type) catch mime.DecodeError.no_charset {
-    if format is :plain { fail UnknownEncoding {} }
-
-    // A browser heeds a <meta> in the body too, but the library looks only before it.
-    mime.decode_web_page_strict(concat([meta_tags(contents), contents]), format.content_type)
+  match format {
+    :html => charsets.decode_html(contents)
+    :plain => mime.decode_web_page_strict(contents, "text/plain")
   }
-}
-
-fn meta_tags(contents: [u8]) -> Text {
-  var tags = ""
-  elements.each_token(contents.utf8_lossy(), (token, _) => {
-    if token is :start(tag) and tag.name == "meta" { tags.add(editing.written(tag)) }
-  })
-
-  tags
 }
 
 fn html_page(source: Str) -> Page {

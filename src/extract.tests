@@ -484,7 +484,7 @@ table Filler  | source: Str {
   template    | "<template><meta name=robots content=noindex></template>"
   comment     | "<!-- <meta charset=utf-8> -->"
   script      | "<noscript><style></noscript><script>'</style><meta charset=utf-8>'</script>"
-  misspelled  | "<meta charset=tis-602>"
+  misspelled  | "<meta charset=tis-602><meta charset=latin1ก>"
   unknown     | "<meta charset=unknown><meta http-equiv=content-type content='charset=X-Unknown'>"
 }
 
@@ -540,10 +540,11 @@ test "an XML declaration serves just if no tag names a known charset" {
   expect page(tis_620.encode("{opening}<meta charset=utf-8>น้ำ"), :html) fails UnknownEncoding {}
 }
 
-test "a byte order mark wins over a tag" {
+test "a byte order mark, or a declaration in UTF-16, wins over a tag" {
   rest = tis_620.encode("{each("<head>", "<body>")}<meta charset=tis-620>น้ำท")
   expect page(concat(["\u{feff}", rest]), :html) fails UnknownEncoding {}
-  start = utf16([0xfeff, 0x0e01], each(ByteOrder.all))
+  signature = each("\u{feff}", `<?xml version="1.0"?>`)
+  start = utf16("{signature}ก".char_list().map(c => u16(Int(c))), each(ByteOrder.all))
   expect page(start + rest, :html).text.starts_with("ก")
 }
 

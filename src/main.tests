@@ -838,6 +838,52 @@ test "an older index loses its tagged pages at the next update" with scenarios {
   })
 }
 
+// An older program built this of the next test's pages, and misread every one.
+const misread_index: List<(Text, Text)> = [
+  (
+    "ix/000001.segment",
+    "gmwt2PNAQIJsLdjzQEPguIGCbC3Y80BD4LiBgmwt2PNAQsKhAoGQGqECblbAkIOHqwLH/PobpiNGsxgkAQIAAIGQ"
+      + "GqECblbAkIOHqwLH/Pob0ndh8Rg+AgCBW2WiA04I9SZF5IOHqwLH/PobaFXcMRglGBlCwqEBg4erAsf8+hvt3jVW"
+      + "GEAYGUPguIECAoGQGqECblbAkIOHqwLH/PobpiNGsxiNAQIAAIGQGqECblbAkIOHqwLH/Pob0ndh8RinAgCBW2Wi"
+      + "A04I9SZF5IOHqwLH/PobhHWvxhiOGBlCwqEBg4erAsf8+hufeKAwGKkYGUPguIECgny0Vt5EAAABAqEC1jgR8ELC"
+      + "oYOHqwLH/PobmSBN0BjCGDSELz6xUsy1Vt6kA98w9GEre0ZhLmh0bWwAg4erAsf8+hsRHg6uAAdGYi5odG1sAIOH"
+      + "qwLH/PobAobBSwcKRmMuaHRtbAGDh6sCx/z6GwKGwUsRCkZlLmh0bWwCg4erAsf8+hvZoP5dGBsJg4erAsf8+hsb"
+      + "hyo2GPYYI2ChAtY4EfBCwqGDh6sCx/z6G2uL4L4YWRg0",
+  ),
+  (
+    "ix/manifest",
+    "dGhhaXNlYXJjaCBpbmRleCAxCqDDSjqDETCWYXd+YkZkLmh0bWxGZi5odG1sYKECuC52a4OHqwLH/PobO+OE+RkZ"
+      + "ARiUAQ==",
+  ),
+]
+
+test "an update puts right the pages that an older program misread" with scenarios {
+  files = [
+    ("site/a.html", "{late_charset}<noscript><iframe/></noscript>ก"),
+    ("site/b.html", "{late_charset}ก<noscript><iframe/></noscript><meta name=robots content=none>"),
+    ("site/c.html", "{late_charset}<meta name=robots content='noindex;nofollow'>ก"),
+    ("site/d.html", "{late_charset}<meta name=robots content='max-image-preview: none'>ก"),
+    ("site/e.html", "<?xml version='1.0' encoding='iso-8859-1'?>{late_charset}ก"),
+    ("site/f.html", "{late_charset}<template>{noindex}</template>ก"),
+    ("site/g.html", "<meta name=description content='&rdquo;'>{late_charset}ก"),
+  ]
+
+  scenarios.run(main, autostart: false, () => {
+    for (path, source) in files { write_file(path, tis_620.encode(source)) }
+    write_index(misread_index)
+    expect found("ก") == ["b.html", "c.html"] and found("¡") == ["e.html"]
+    expect run_command("status ix").stdout
+      == "4 pages in 1 file\nwithdrawn: d.html (noindex)\nwithdrawn: f.html (noindex)\n"
+
+    expect run_command("update ix site")
+      == CommandResult { stdout: "indexed 5 pages, and removed 2\n" }
+    expect found("ก") == ["a.html", "d.html", "e.html", "f.html", "g.html"]
+    expect found("¡").is_empty()
+    expect run_command("status ix").stdout
+      == "5 pages in 2 files\nwithdrawn: b.html (noindex)\nwithdrawn: c.html (noindex)\n"
+  })
+}
+
 // Each of these has work to do after `with_work_due`.
 table Change   | arguments: Str {
   build        | "build ix site"

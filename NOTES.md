@@ -1,10 +1,7 @@
 # Notes
 
 ## Open questions
-- What should become of a page that has a noindex tag and was also withdrawn by hand? The ticket
-  puts a page back once its tag is out, but rule 3 keeps it out until it's restored, and I kept
-  rule 3. While it has the tag, `status` says `(noindex)` and `restore` refuses it. After an update
-  without the tag, it's an ordinary withdrawn page, which `restore` takes.
+None.
 
 ## Rules that must always hold
 1. A search without `--loose` finds exactly the matches that a plain scan on the same group
@@ -95,7 +92,9 @@
   update counts it as removed if it was indexed until then. The next one puts it back if the tag is
   out, or takes it off the list if its file is gone. Other commands go by what the last one saw.
 - An update that only changes which pages are listed as tagged adds no extra file.
-- `withdraw` takes a tagged page as it does any withdrawn one, and it then stays out without its tag.
+- `withdraw` takes a tagged page as it does any withdrawn one. A page that's both tagged and
+  withdrawn by hand shows as `(noindex)`, and `restore` refuses it while it has the tag. Without the
+  tag it stays out until it's restored.
 - Without `--ahead`, `withdraw` refuses a name that's neither indexed nor withdrawn. `restore`
   refuses one that isn't withdrawn, or that has a noindex tag. Either then changes nothing.
 - `withdraw --ahead` takes such a name, says on standard error that it wasn't in the index, and

@@ -58,9 +58,15 @@ an update finished but left out a page whose encoding it couldn't read. It's 101
 couldn't be written, or 141 if its pipe was closed, though a change has been made by then.
 
 Pages are `.html`, `.htm` and `.txt` files in UTF-8. An HTML page may be in TIS-620 or Windows-874
-if a `<meta>` tag says so. Thai in UTF-16 needs a byte order mark, and is left out with a warning
-if it has none. But a TIS-620 page that's valid UTF-8 by chance, such as one whose only Thai is
-`รถ`, is misread with no warning, whatever its `<meta>` says. Save such a page as UTF-8.
+if a `<meta>` tag anywhere in it says so, or with no such tag, its XML declaration. Thai in UTF-16
+needs a byte order mark, and is left out with a warning if it has none. Two kinds of page are misread
+with no warning, so save them as UTF-8:
+- A TIS-620 page that's valid UTF-8 by chance, such as one whose only Thai is `รถ`, whatever its
+  `<meta>` says.
+- A page in little-endian UTF-32 with a byte order mark. It's taken for UTF-16, as it is by a
+  browser, so its words may not be found, its markup is searched, and its noindex tag is missed.
+
+An update reads every page afresh, so it puts right any that an older program misread.
 
 Keep INDEX out of the public site: it has each page's text, and a withdrawn page's stays there until
 a full merge or a build. Merge now and then, since the other commands keep every extra file open.
@@ -79,8 +85,7 @@ for 100 dots took about 5 s on 2,000 pages of forms with dotted lines.
 The proofs are about what a command finds or saves. They rely on these, which are only tested:
 - That commands succeed, and that a build saves an index whenever it reports success.
 - That a build or an update looks at every page, reads the whole of the right file, and stores that
-  file's title and text under the page's name. [REVIEWS.md](REVIEWS.md) has two known bugs in taking
-  the text from HTML, and one of them can hide a noindex tag.
+  file's title and text under the page's name.
 - Reading names and phrases from the command line, and printing the pages and their excerpts.
 - That a command opens all of the index's files, and that they and the lists of withdrawn and tagged
   pages read back as they were saved.
@@ -154,8 +159,11 @@ That this survives a crash is only tested.
   in each bracket. Loose ones are tested the same way on short pages, and on examples for their 24
   groups on each side.
 - The text that's taken from HTML is tested on examples, and on generated pages with badly nested
-  tags, drawings that are left open or a late `<meta>`. What a browser shows of those is worked out
-  from the HTML standard, and no browser is run.
+  tags, drawings that are left open, things left open in a `<noscript>` or a late `<meta>`. What a
+  browser shows of those is worked out from the HTML standard, and no browser is run.
+- Generated pages in TIS-620, with their charset in the head, the body or an XML declaration, are
+  tested to be read just as they are in UTF-8. An index of pages that an older program misread is
+  tested to be put right by an update.
 - Generated Thai in UTF-16 is tested to be read rightly or left out.
 - A name that's printed is tested, on generated names, to withdraw and restore just its own page.
 - A merge is tested to keep only a few files open, however many it merges.

@@ -4,45 +4,62 @@
 None.
 
 ## Rules that must always hold
-1. A search without `--loose` finds exactly the matches that a plain scan on the same group
-   boundaries would find.
-2. Only the newest copy of a page is searched.
-3. A page that I withdraw, ahead of time or not, is never found until I restore it, whatever is
-   built, updated or merged.
-4. A merge never changes what a search finds.
+These hold for a search with `--loose` or without it.
+
+1. A search finds exactly the matches that a plain scan on the same group boundaries would find. A
+   loose one scans the rewritten pages, so two spellings that are rewritten alike give the same
+   output. It never gives part of the answer, even on an index that an older program made.
+2. Only the newest copy of a page is searched, and a merge never changes what a search finds.
+3. A page that's withdrawn by hand, ahead of time or not, is never found until it's restored,
+   whatever is built, updated or merged. A withdrawal that's refused changes nothing.
+4. A page that had a noindex tag at the last build or update is never found, whatever has been
+   merged since. No other page is withdrawn for a tag.
 5. A search reads only the lists it needs, and changes nothing.
-6. If a command is cut short, or runs beside another, I get the old index or the new one, never a mix.
-7. A damaged index is reported, and never gives me a wrong answer.
-8. A script or a style that a browser hides isn't searched, and the visible text after it is.
-9. A withdrawal that's refused changes nothing.
-10. A loose search finds exactly what a plain scan of the rewritten pages would, so two spellings
-    that are rewritten alike give the same output. Rules 2 to 9 hold for it too.
-11. An excerpt is always the page's own text, with brackets around just what matched.
-12. A loose search never gives part of the answer, even on an index that an older program made.
-13. A page that had a noindex tag at the last build or update is never found, by either kind of
-    search, whatever has been merged since. No other page is withdrawn for a tag.
-14. A site that has never had such a tag gives every answer as it did before tags were heeded,
-    except where the rules for a `<noscript>` or a charset now read a page differently.
-15. Nothing that's left open inside a `<noscript>` hides the text or the noindex tag after its end,
-    or exposes a script there.
-16. A page in TIS-620 that names its charset, in its head or its body, gives the same answers as that
-    page in UTF-8. The one exception is a page whose bytes are valid UTF-8 by chance.
+6. A command that's cut short, or runs beside another, leaves the old index or the new one, and
+   never a mix.
+7. A damaged index is reported, and never gives a wrong answer.
+8. A script or a style that a browser hides isn't searched, and the visible text and the noindex tag
+   after it count, whatever was left open inside an earlier `<noscript>`.
+9. An excerpt is always the page's own text, with brackets around just what matched.
+10. A page in TIS-620 that names its charset, in its head or its body, gives the same answers as
+    that page in UTF-8. The one exception is a page whose bytes are valid UTF-8 by chance.
 
 ## Other rules
+
+### Files and encodings
+- Links inside the site, and files and folders whose names start with a dot, aren't indexed.
+- Encodings are never guessed. The first of these that applies decides how a file is read.
+  1. A file whose bytes are all below 0x80 is left out if one of them is 0x0E, as in Thai that's in
+     UTF-16 with no byte order mark.
+  2. A file that's valid UTF-8 is read as that, whatever its `<meta>` says.
+  3. A byte order mark gives the encoding. Only an HTML page has the remaining ways to name one.
+  4. The first `<meta>` that names a known charset gives it, even in a template. `unknown` isn't a
+     known charset.
+  5. So does a `<meta>` that's only text, as in a `<title>` that's left open, if it's before the body.
+  6. An XML declaration gives it.
+- A page whose encoding can't be read is left out, tagged or not, and its old copy is no longer
+  searched. A file or folder that can't be read at all fails the command, which then changes nothing.
+
+### A page's text
 - A page's text is its title and what's between its tags. Attributes, comments, scripts, styles,
   templates and what stands in for frames aren't searched. Text that CSS or `hidden` hides is.
+- The edge of a paragraph, a cell or another block counts as a space, and inline markup doesn't.
+- In pages and phrases alike, a run of spaces or control characters is one space, none counts at
+  either end, and invisible characters such as the zero-width space are dropped.
 - A drawing (SVG or MathML) that's left open ends at the end tag of an element around it. Where a
   browser leaves it open, so do we: at `</body>`, at `</form>`, and at an end tag that closes
   nothing, like the last in `<span><div><svg></span>`.
 - Whatever starts inside a `<noscript>` ends at the next `</noscript>`, even a comment, a script or
   a tag that lacks its `>`, and no tag there closes an element outside it. Its text and its noindex
   tags count. A `<noscript>` that never ends, or that's part of a drawing, is an ordinary element.
-- Outside a `<noscript>`, an `<iframe>` with no end tag hides the rest of the page, even with a slash.
-- The edge of a paragraph, a cell or another block counts as a space, and inline markup doesn't.
-- In pages and phrases alike, a run of spaces or control characters is one space, none counts at
-  either end, and invisible characters such as the zero-width space are dropped.
-- Without `--loose`, spellings that only look alike don't match: `covid` doesn't find `COVID`, and
-  `สำนัก` doesn't find `สํานัก` (typed with ◌ํ and า).
+  Anywhere else, an `<iframe>` with no end tag hides the rest of the page, even with a slash.
+
+### Searching
+- The attached vowels are those above or below a letter, and ำ. Those that stand beside a letter
+  (เ แ โ ใ ไ ะ า) are groups of their own, so `กา` is found in `เกาะ`. The combining marks of other
+  scripts are attached too, and a mark after a space joins the space.
+- Overlapping matches all count, so `นานา` is in `นานานา` twice. No match crosses from page to page.
+- An excerpt has up to 24 of the page's own groups on each side of its first match, spaces included.
 - With `--loose`, the phrase and each page's text are compared as if rewritten once by these steps,
   in order. Nothing else is forgiven, and page names are never rewritten.
   1. A to Z become a to z, and ๐ to ๙ become 0 to 9.
@@ -57,51 +74,34 @@ None.
   a search. A build replaces those files, and so does a merge that takes them all in.
 - The lists for `--loose` may make a large Thai site's index grow by half. A small or English site's
   may grow by more.
-- The attached vowels are those above or below a letter, and ำ. Those that stand beside a letter
-  (เ แ โ ใ ไ ะ า) are groups of their own, so `กา` is found in `เกาะ`.
-- The combining marks of other scripts are attached too. A mark after a space joins the space.
-- Overlapping matches all count, so `นานา` is in `นานานา` twice. No match crosses from page to page.
-- Pages with as many matches as each other are printed in the order of their names.
-- In a page's name, a backslash, a control character and a byte that isn't UTF-8 are printed as
-  `\xHH`. `withdraw` and `restore` read `\xHH` as that byte, and anything else as itself.
-- An excerpt has up to 24 of the page's own groups on each side of its first match, spaces included.
-- Links inside the site, and files and folders whose names start with a dot, aren't indexed.
-- A file whose bytes are all below 0x80 is left out if one of them is 0x0E, as in Thai that's in
-  UTF-16 with no byte order mark.
-- Otherwise a file that's valid UTF-8 is read as that, whatever its `<meta>` says. Any other needs a
-  byte order mark or, in HTML, a charset that's declared anywhere in it. Encodings are never guessed.
-- A byte order mark wins, then the first `<meta>` that names a known charset, even in a template,
-  and then an XML declaration. `unknown` isn't a known charset. A `<meta>` that's only text, as in a
-  `<title>` that's left open, serves just if it's before the body and no real tag names a charset.
-- A page whose encoding can't be read is left out, and its old copy is no longer searched. A file
-  or folder that can't be read at all fails the command, which then changes nothing.
-- An update compares titles and text as they're spelled, not dates, and writes no file if nothing
-  has changed.
+
+### Updating and withdrawing
+- An update compares titles and text as they're spelled, not dates. It writes no file if nothing has
+  changed, and adds no extra file if only the list of tagged pages has.
 - A deleted page comes back when its file does. A withdrawal goes by name, so it doesn't follow a
   file that's renamed.
-- A page that's withdrawn by hand stays out even if its file changes. Builds and updates only look
-  in that file for a noindex tag. If they can't read it, they take it to have none, with no warning.
-- A noindex tag is a `<meta>` anywhere in an HTML page, whose `name` is `robots` and whose `content`
-  has the word `noindex` or `none`, in any case of letters. Spaces and slashes at either end of
-  `name` don't matter, and `content` is split at commas, semicolons, slashes and spaces.
-  Spaces are as in a page's text, so a line break is one. A tag in a part that isn't searched
-  doesn't count, and a page whose encoding can't be read is left out as any other is.
-- `none` doesn't count if it follows a colon with only spaces between. `googlebot: noindex` counts,
-  but `googlebot:noindex` is one word, and doesn't.
-- A build or an update withdraws a tagged page with no warning, and doesn't count it as indexed. An
-  update counts it as removed if it was indexed until then. The next one puts it back if the tag is
-  out, or takes it off the list if its file is gone. Other commands go by what the last one saw.
-- An update that only changes which pages are listed as tagged adds no extra file.
-- `withdraw` takes a tagged page as it does any withdrawn one. A page that's both tagged and
-  withdrawn by hand shows as `(noindex)`, and `restore` refuses it while it has the tag. Without the
-  tag it stays out until it's restored.
-- Without `--ahead`, `withdraw` refuses a name that's neither indexed nor withdrawn. `restore`
-  refuses one that isn't withdrawn, or that has a noindex tag. Either then changes nothing.
-- `withdraw --ahead` takes such a name, says on standard error that it wasn't in the index, and
-  exits with 0. It still needs an index, and counts each different name once.
-- `withdraw --ahead` refuses all of its names if no page could have one of them: if a part between
-  slashes is empty or starts with a dot, or it doesn't end in `.html`, `.htm` or `.txt`, in any case
-  of letters.
+- In a page's name, a backslash, a control character and a byte that isn't UTF-8 are printed as
+  `\xHH`. `withdraw` and `restore` read `\xHH` as that byte, and anything else as itself.
+- Without `--ahead`, `withdraw` refuses a name that isn't indexed, withdrawn or tagged. `restore`
+  refuses one that isn't withdrawn. One such name refuses the whole command.
+- `withdraw --ahead` takes such a name, says so on standard error, and exits with 0. It still needs
+  an index, and counts each different name once. It refuses all of its names if no page could have
+  one of them: if a part between slashes is empty or starts with a dot, or it doesn't end in
+  `.html`, `.htm` or `.txt`, in any case of letters.
+
+### Tagged pages
+- A noindex tag is a `<meta>` in any searched part of an HTML page, whose `name` is `robots` and
+  whose `content` has the word `noindex` or `none`, in any case of letters. Spaces and slashes at
+  either end of `name` don't matter, and `content` is split at commas, semicolons, slashes and
+  spaces, which are as in a page's text. `none` doesn't count if it follows a colon with only spaces
+  between. `googlebot: noindex` counts, but `googlebot:noindex` is one word, and doesn't.
+- A build or an update gives no warning of a tagged page, and doesn't count it as indexed. An update
+  counts it as removed if it was indexed until then. It stays listed until one of them finds its tag
+  or its file gone, and other commands go by that list.
+- Builds and updates look for a tag in a page that's withdrawn by hand too, so such a page can show
+  as `(noindex)`. If they can't read its file, they take it to have none, with no warning.
+
+### The index's files
 - Commands that change an index wait their turn. A search never waits.
 - If an index has more files than the system lets a program open, a search, `status`, an update and
   a withdrawal fail, and say to merge it. A merge and a build work with any number of files.

@@ -884,6 +884,81 @@ test "an update puts right the pages that an older program misread" with scenari
   })
 }
 
+// The program wrote these in the format that it still has. It built the next test's pages, and then
+// withdrew b.txt.
+const current_index: List<(Text, Text)> = [
+  (
+    "ix/000001.segment",
+    "gmwt2PNM4LiZ4LmN4LmJ4LiyTuC4meC5jeC5ieC4siBBgmwt2PNAQ+C4gQKBkBqhAm5WwJCDh6sCx/z6G6YjRrMY"
+      + "KwECA4GQGqECblbAkIOHqwLH/PobpaAtQRhFAQMEgZAaoQJuVsCQg4erAsf8+htOxOeVGF8BBACBkBqhAm5WwJCD"
+      + "h6sCx/z6G1FTfVIYeQEAAYGQGqECblbAkIOHqwLH/PobUtAWoBiTAQGBW2WlA04I9SZF5IOHqwLH/PobxA99fRgs"
+      + "GBlCIEEBg4erAsf8+huQ6em0GEYYGUFBAYOHqwLH/PobI1LfoBhgGBlD4LiBAYOHqwLH/PobDAp/iRh6GBlM4LiZ"
+      + "4LmN4LmJ4LiyAYOHqwLH/PobAT8SVRiUGBlE4LiyIAEBgZAaoQJuVsCQg4erAsf8+htS0BagGSgBAQECgZAaoQJu"
+      + "VsCQg4erAsf8+humI0azGUMBAQIAgZAaoQJuVsCQg4erAsf8+htRU31SGV4BAQCBW2WjA04I9SZF5IOHqwLH/Pob"
+      + "lKi+khkpARgaQWEBg4erAsf8+hvNAB0xGUQBGBpD4LiBAYOHqwLH/PobEbgh+hlfARgaSuC4meC4s+C5iWEBgny0"
+      + "Vt5CAAKhAtY4EfBBYYOHqwLH/PobF2G3BRl5ARhShC8+sVLMtVbeogPfMPRhK3tGYS5odG1sAIOHqwLH/Pob1U7v"
+      + "cQAYIUViLnR4dASDh6sCx/z6GwKGwUsYIQqDh6sCx/z6GwxssAgZywEYIWChAtY4EfBCIEGDh6sCx/z6G9PpWfkY"
+      + "rRh7",
+  ),
+  ("ix/000002.segment", "gny0Vt5AYIQvPrFSzLVW3mCDh6sCx/z6G107YtAAB2FFYi50eHRg"),
+  (
+    "ix/manifest",
+    "dGhhaXNlYXJjaCBpbmRleCAxCrEJQB6DETCWYXd+YUZjLmh0bWxhRWIudHh0ogK4LnZrg4erAsf8+hsrb/RfGewB"
+      + "GGkBg4erAsf8+htLUt6FBxggAg==",
+  ),
+]
+
+test "the index's files are written as they were, byte for byte" with scenarios {
+  files = [("site/a.html", "<title>นํ้า</title>A"), ("site/b.txt", "ก"), ("site/c.html", noindex)]
+  scenarios.run(main, autostart: false, files: files.map(x => (x.0, x.1.bytes)), () => {
+    for command in ["build ix site", "withdraw ix b.txt"] {
+      expect run_command(command).exit_code == 0
+    }
+
+    for (path, saved) in current_index { expect read_file_bytes(path) == codec.from_base64(saved) }
+  })
+}
+
+test "a site is built, moved, withdrawn from and merged, and each command sees the last one's work"
+    with scenarios {
+  files = [
+    ("site/a.html", "<title>นานา</title><p>ชาติ"),
+    ("site/b.txt", "นา\u{200b}นานา"),
+    ("site/gone.HTM", "นานาประเทศ"),
+    ("site/plan.html", "<p>แผนนานาชาติ"),
+    ("site/same.html", "<p>นานาสาระ"),
+    ("site/.draft.html", "นานา"),
+    ("site/a.css", "นานา"),
+  ]
+
+  scenarios.run(main, autostart: false, files: files.map(x => (x.0, x.1.bytes)), () => {
+    expect run_command("build ix site") == CommandResult { stdout: "indexed 5 pages\n" }
+    expect run_command("search ix นานา --limit 3") == CommandResult {
+      stdout: "b.txt (2 matches)\n  [นานา]นา\na.html (1 match) นานา\n  [นานา] ชาติ\n"
+        + "gone.HTM (1 match)\n  [นานา]ประเทศ\n",
+      stderr: "thaisearch: showing 3 of 5 pages\n",
+    }
+
+    write_file("next/a.html", "<title>นานา ชาติ</title>")
+    write_file("next/b.txt", "นานานา\n")
+    write_file("next/plan.html", "{noindex}<p>แผนนานาชาติ")
+    write_file("next/same.html", "<h1>นา<b>นา</b>สาระ</h1>")
+    expect run_command("update ix next")
+      == CommandResult { stdout: "indexed 1 page, and removed 2\n" }
+    expect run_command(`withdraw ix b.txt 'plan\x2ehtml'`)
+      == CommandResult { stdout: "withdrew 2 pages\n" }
+    expect run_command("merge ix --extras") == CommandResult { stdout: "merged 2 files into one\n" }
+
+    write_file("next/plan.html", "<p>แผนนานาชาติ")
+    expect run_command("update ix next") == CommandResult { stdout: "indexed 0 pages\n" }
+    expect run_command("status ix")
+      == CommandResult { stdout: "2 pages in 2 files\nwithdrawn: b.txt\nwithdrawn: plan.html\n" }
+    expect run_command("search ix นานา") == CommandResult {
+      stdout: "a.html (1 match) นานา ชาติ\n  [นานา] ชาติ\nsame.html (1 match)\n  [นานา]สาระ\n",
+    }
+  })
+}
+
 // Each of these has work to do after `with_work_due`.
 table Change   | arguments: Str {
   build        | "build ix site"

@@ -17,17 +17,16 @@ pub type WrongName = not_indexed(Text) | not_withdrawn(Text) | impossible(Text) 
 pub fn build(index_folder: Path, site: Path) -> Summary {
   claim before Writer.add_page(_, name, _) { sites.gave_page(name) }
   claim before folder.save_manifest(_, saved) { saved.files.size == 1 }
+  claim if succeeds { folder.save_manifest returned _ }
 
   // A mistyped site shouldn't leave an empty index behind.
   _ = io.list_names(site)
-  editor = Editor.open_or_create(index_folder)
+  var editor = Editor.open_or_create(index_folder)
   files = sites.list_pages(site)
-  withdrawn = editor.withdrawn
-  var summary = Summary {}
-  editor.commit(0, (edit writer, edit tagged) => {
-    tagged.clear()
+  var summary = Summary {}, tagged = Set<Text>()
+  written = editor.write((edit writer) => {
     for file in files {
-      match file.read(withdrawn) {
+      match file.read(editor.manifest.withdrawn) {
         :page(page) => {
           writer.add_page(file.name, page)
           summary.indexed += 1
@@ -39,6 +38,8 @@ pub fn build(index_folder: Path, site: Path) -> Summary {
     }
   })
 
+  editor.manifest.tagged = tagged
+  editor.commit(0, written)
   summary
 }
 
@@ -86,10 +87,13 @@ pub fn update(index_folder: Path, site: Path) -> Summary {
   var changed = List<(Text, Page)>(), present = Set<Text>(), unreadable = List<Text>()
   var tagged = Set<Text>()
   for file in sites.list_pages(site) {
-    invariant every (name, _) in changed { not editor.withdrawn.has(name) and present.has(name) }
+    invariant every (name, _) in changed {
+      not editor.manifest.withdrawn.has(name) and present.has(name)
+    }
+
     invariant every name in present { sites.gave_page(name) }
 
-    match take file.read(editor.withdrawn) {
+    match take file.read(editor.manifest.withdrawn) {
       :page(page) => {
         present.add(file.name)
         if not is_up_to_date(index, file.name, page) { changed.push((file.name, page)) }
@@ -100,14 +104,17 @@ pub fn update(index_folder: Path, site: Path) -> Summary {
     }
   }
 
-  editor.tagged = tagged
+  have_tags_changed = tagged != editor.manifest.tagged
+  editor.manifest.tagged = tagged
   removed = index.page_names().filter(name => not present.has(name))
   if not changed.is_empty() or not removed.is_empty() {
-    editor.commit(index.segments.size, (edit writer, edit _) => {
+    written = editor.write((edit writer) => {
       for (name, page) in changed { writer.add_page(name, page) }
       hide_all(edit writer, removed)
     })
-  } else if editor.tagged != index.tagged {
+
+    editor.commit(index.segments.size, written)
+  } else if have_tags_changed {
     editor.save_lists()
   }
 
@@ -175,12 +182,12 @@ pub fn withdraw(index_folder: Path, names: Set<Text>, is_ahead: Bool = false) ->
 
   var editor = Editor.open(index_folder)
   index = editor.open_index(:held)
-  fresh = names.difference(editor.withdrawn)
-  unknown = fresh.keys().filter(name => index.locate(name) is none and not index.tagged.has(name))
+  fresh = names.difference(editor.manifest.withdrawn)
+  unknown =
+    fresh.keys().filter(name => index.locate(name) is none and not editor.manifest.tagged.has(name))
   if not is_ahead and unknown.first() is some(name) { fail WrongName.not_indexed(name) }
   if fresh.is_empty() { return unknown }
-  editor.withdrawn.add_all(fresh)
-  editor.commit(index.segments.size, (edit writer, edit _) => {
+  written = editor.write((edit writer) => {
     for name in fresh {
       invariant every other in fresh { _rest.has(other) or writer.gone.has(other) }
 
@@ -188,6 +195,8 @@ pub fn withdraw(index_folder: Path, names: Set<Text>, is_ahead: Bool = false) ->
     }
   })
 
+  editor.manifest.withdrawn.add_all(fresh)
+  editor.commit(index.segments.size, written)
   unknown
 }
 
@@ -208,11 +217,11 @@ pub fn restore(index_folder: Path, names: Set<Text>) {
 
   var editor = Editor.open(index_folder)
   for name in names {
-    if editor.tagged.has(name) { fail WrongName.tagged(name) }
-    if not editor.withdrawn.has(name) { fail WrongName.not_withdrawn(name) }
+    if editor.manifest.tagged.has(name) { fail WrongName.tagged(name) }
+    if not editor.manifest.withdrawn.has(name) { fail WrongName.not_withdrawn(name) }
   }
 
-  editor.withdrawn = editor.withdrawn.difference(names)
+  editor.manifest.withdrawn = editor.manifest.withdrawn.difference(names)
   editor.save_lists()
 }
 
@@ -233,7 +242,8 @@ pub fn merge(index_folder: Path, kept: Size) -> Size {
   count = index.segments.size - kept
   if count < 2 { return 0 }
 
-  editor.commit(kept, (edit writer, edit _) => write_merged(edit writer, index, kept))
+  written = editor.write((edit writer) => write_merged(edit writer, index, kept))
+  editor.commit(kept, written)
   count
 }
 

@@ -125,8 +125,8 @@ fn Model.apply(edit self, step: Step) {
 fn only(name: Name) -> Set<Text> { Set.of([copy name.file]) }
 
 fn Model.check(self, phrases: [Text]) {
-  index = folder.open_index("ix")
-  expect index.withdrawn == @withdrawn and index.tagged == @tagged
+  (index, manifest) = folder.open_with_manifest("ix")
+  expect manifest.withdrawn == @withdrawn and manifest.tagged == @tagged
   expect index.page_names() == @searched.keys().sorted()
   for name, page in @searched {
     expect index.read_page(index.locate(name) else panic("it's among the names")) == page

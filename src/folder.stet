@@ -17,10 +17,10 @@ data SegmentFile { number: Size, root: Chunk }
 // The files are in order from oldest to newest. `withdrawn` names the pages that mustn't be indexed
 // again. It's here so that it outlives every segment, even a damaged one. `tagged` names those that
 // had a noindex tag at the last build or update, each of which makes that list afresh.
-data Manifest {
-  files: List<SegmentFile> = [],
-  withdrawn: Set<Text> = Set(),
-  tagged: Set<Text> = Set(),
+pub type Manifest {
+  pub readonly files: List<SegmentFile> = [],
+  pub withdrawn: Set<Text> = Set(),
+  pub tagged: Set<Text> = Set(),
 }
 
 Manifest is Bytes { is_saved = true }
@@ -81,39 +81,41 @@ fn open_listed(folder: Path, manifest: Manifest, access: Access, spelling: Spell
     Segment.open(segment_path(folder, file.number), file.root, access, spelling)
   })
 
-  Index.of(segments, manifest.withdrawn, manifest.tagged)
+  Index.of(segments)
 }
 
-// This takes no lock, so that a search never waits for a build.
 pub fn open_index(folder: Path, spelling: Spelling = :exact) -> Index {
+  open_with_manifest(folder, spelling).0
+}
+
+// Returns the index, and the manifest that it was opened from. This takes no lock, so that a search
+// never waits for a build.
+pub fn open_with_manifest(folder: Path, spelling: Spelling = :exact) -> (Index, Manifest) {
   claim if succeeds {
-    every segment in result.segments { segment.spelling == spelling }
+    every segment in result.0.segments { segment.spelling == spelling }
   }
 
   loop {
     manifest = read_manifest(folder) else fail NoIndex { folder: "{folder}" }
-    return open_listed(folder, manifest, :held, spelling) catch e {
+    index = open_listed(folder, manifest, :held, spelling) catch e {
       // Another command may have just replaced the files, and removed the ones that we wanted.
       if read_manifest(folder) != manifest { continue }
       fail e
     }
+
+    return (index, manifest)
   }
 }
 
-// The right to change an index, which one command has at a time. A change to `withdrawn` or
-// `tagged` is saved by `commit` or `save_lists`.
-pub type Editor {
-  folder: Path,
-  lock: io.Lock,
-  manifest: Manifest,
-  pub withdrawn: Set<Text>,
-  pub tagged: Set<Text>,
-}
+// The right to change an index, which one command has at a time. A change to the manifest's lists
+// is saved by `commit` or `save_lists`.
+pub type Editor { folder: Path, lock: io.Lock, pub manifest: Manifest }
 
 pub fn Editor.open(folder: Path) -> Editor {
   claim if succeeds {
-    last read_manifest returned found
-      and every name: Text { result.withdrawn.has(name) == is_withdrawn(found, name) }
+    last read_manifest returned found and every name: Text {
+      result.manifest.withdrawn.has(name) == is_withdrawn(found, name)
+    }
   }
 
   if not io.exists(folder) { fail NoIndex { folder: "{folder}" } }
@@ -123,8 +125,9 @@ pub fn Editor.open(folder: Path) -> Editor {
 
 pub fn Editor.open_or_create(folder: Path) -> Editor {
   claim if succeeds {
-    last read_manifest returned found
-      and every name: Text { result.withdrawn.has(name) == is_withdrawn(found, name) }
+    last read_manifest returned found and every name: Text {
+      result.manifest.withdrawn.has(name) == is_withdrawn(found, name)
+    }
   }
 
   io.make_folders(folder)
@@ -145,14 +148,11 @@ fn first_manifest(folder: Path) -> Manifest {
 // Clears up after a command that was cut short. The manifest that it saved may not be durable yet,
 // and has to be before the files that it replaced are removed.
 fn Editor.recover(folder: Path, take lock: io.Lock, take manifest: Manifest) -> Editor {
-  claim if succeeds {
-    identical(result.manifest, old manifest)
-      and identical(result.withdrawn, (old manifest).withdrawn)
-  }
+  claim if succeeds { identical(result.manifest, old manifest) }
 
   io.sync(folder)
   remove_unlisted(folder, manifest)
-  Editor { folder, lock, withdrawn: manifest.withdrawn, tagged: manifest.tagged, manifest }
+  Editor { folder, lock, manifest }
 }
 
 // The lock keeps the files in place, so they needn't be held. But a command that adds one holds
@@ -161,38 +161,33 @@ pub fn Editor.open_index(self, access: Access) -> Index {
   open_listed(@folder, @manifest, access, :exact)
 }
 
-// Keeps the oldest `kept` segments, and replaces any others with a new one that `fill` writes.
-// `fill` may change the list of tagged pages too, since a build only finds them as it writes.
-pub fn Editor.commit<E>(
-  take self,
-  kept: Size,
-  fill: fn(edit segment.Writer, edit Set<Text>) fails E | io.Error,
-) {
-  claim before save_manifest(_, _) { write_segment returned _ }
-  claim before remove_unlisted(_, listed) { save_manifest(_, listed) returned _ }
-  claim if succeeds { save_manifest returned _ }
-  claim before save_manifest(_, saved) {
-    saved.withdrawn == @withdrawn
-      and saved.files.size == kept + 1
-      and saved.files[..kept] == @manifest.files[..kept]
-      and last write_segment returned root
-      and saved.files[kept].root == root
-  }
+// Writes a segment with what `fill` adds. It isn't part of the index until it's committed.
+pub fn Editor.write<E>(self, fill: fn(edit segment.Writer) fails E | io.Error) -> SegmentFile {
+  claim if succeeds { last write_segment returned root and result.root == root }
 
   // No number is used twice, so a search that has an old manifest can't open a newer file.
   number = (@manifest.files.last()?.number else 0) + 1
-  var tagged = @tagged
-  root =
-    write_segment(segment_path(@folder, number), (edit writer) => fill(edit writer, edit tagged))
-  files = @manifest.files[..kept] + [SegmentFile { number, root }]
-  manifest = Manifest { files, withdrawn: @withdrawn, tagged }
+  SegmentFile { number, root: write_segment(segment_path(@folder, number), fill) }
+}
+
+// Keeps the oldest `kept` segments, and replaces any others with the one that was just written.
+pub fn Editor.commit(take self, kept: Size, file: SegmentFile) {
+  claim before remove_unlisted(_, listed) { save_manifest(_, listed) returned _ }
+  claim if succeeds { save_manifest returned _ }
+  claim before save_manifest(_, saved) {
+    saved.withdrawn == @manifest.withdrawn
+      and saved.tagged == @manifest.tagged
+      and saved.files.size == kept + 1
+      and saved.files[..kept] == @manifest.files[..kept]
+      and saved.files[kept] == file
+  }
+
+  manifest = Manifest { ..@manifest, files: @manifest.files[..kept] + [file] }
   save_manifest(@folder, manifest)
   remove_unlisted(@folder, manifest)
 }
 
-pub fn Editor.save_lists(take self) {
-  save_manifest(@folder, Manifest { ..@manifest, withdrawn: @withdrawn, tagged: @tagged })
-}
+pub fn Editor.save_lists(take self) { save_manifest(@folder, @manifest) }
 
 fn write_segment<E>(path: Path, fill: fn(edit segment.Writer) fails E | io.Error) -> Chunk {
   var writer = segment.Writer.create(path)

@@ -2,12 +2,7 @@
 import ./segment { Contents, Page, Segment }
 import ./versions { Catalog, Location }
 
-pub type Index {
-  pub readonly segments: List<Segment>,
-  pub readonly catalogs: List<Catalog>,
-  pub readonly withdrawn: Set<Text>,
-  pub readonly tagged: Set<Text>,
-}
+pub type Index { pub readonly segments: List<Segment>, pub readonly catalogs: List<Catalog> }
   claim @catalogs.size == @segments.size
     and every number, segment in @segments { is_catalog_of(@catalogs[number], segment, number) }
 
@@ -34,13 +29,9 @@ pub spec fn page_in(all: [Contents], location: Location) -> Page? {
 }
 
 // The segments are in order from oldest to newest.
-pub fn Index.of(
-  take segments: List<Segment>,
-  take withdrawn: Set<Text>,
-  take tagged: Set<Text>,
-) -> Index {
+pub fn Index.of(take segments: List<Segment>) -> Index {
   catalogs = List.filled_by(segments.size, number => catalog_of(segments[number], number))
-  Index { segments, catalogs, withdrawn, tagged }
+  Index { segments, catalogs }
 }
 
 fn catalog_of(segment: Segment, number: Size) -> Catalog {

@@ -74,7 +74,12 @@ fn run(command: Command) -> u8 {
       or last folder.read_manifest returned some(was) and saved.tagged == was.tagged
   }
 
-  // No command goes round those three, by changing files in a way of its own.
+  // The index only switches to a file that has just been written in full.
+  claim before folder.Editor.commit(_, _, file) {
+    last folder.write_segment returned root and file.root == root
+  }
+
+  // No command goes round those four, by changing files in a way of its own.
   claim never uses files except [
     files.read,
     io.lock,
@@ -132,11 +137,11 @@ fn run_merge(index_folder: Path, options: MergeOptions) -> u8 {
 }
 
 fn run_status(index_folder: Path) -> u8 {
-  index = folder.open_index(index_folder)
+  (index, manifest) = folder.open_with_manifest(index_folder)
   files = index.segments.size.with_noun("file", "files")
   Console.print("{count_pages(index.page_names().size)} in {files}")
-  for name in index.withdrawn.union(index.tagged).keys().sorted() {
-    reason = if index.tagged.has(name) { " (noindex)" } else { "" }
+  for name in manifest.withdrawn.union(manifest.tagged).keys().sorted() {
+    reason = if manifest.tagged.has(name) { " (noindex)" } else { "" }
     Console.print("withdrawn: {printed(name)}{reason}")
   }
 

@@ -7,7 +7,7 @@ with Fs, Disk, FileInfo, FileControl = FakeDisk.new()
 fn index_of(text: Str, spelling: loose.Spelling = :exact) -> Index {
   var writer = segments.Writer.create("segment")
   writer.add_page("page", Page { title: "", text })
-  Index.of([Segment.open("segment", writer.finish(), spelling: spelling)], Set(), Set())
+  Index.of([Segment.open("segment", writer.finish(), spelling: spelling)])
 }
 
 // Checks the excerpts that a search prints for the index's one page, and returns how many there

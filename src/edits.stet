@@ -6,8 +6,8 @@ import ./segment { Contents, Page, Writer }
 import ./site as sites
 import ./versions { newest }
 
-// What a command did. `unreadable` names the pages that were left out for their encoding.
-pub data Summary { indexed: Size = 0, removed: Size = 0, unreadable: List<Text> = [] }
+// What a command did. `unknown_encoding` names the pages that were left out for that reason.
+pub data Summary { indexed: Size = 0, removed: Size = 0, unknown_encoding: List<Text> = [] }
 
 // A name that was given to `withdraw` or `restore` is probably mistyped, or its page has a noindex
 // tag.
@@ -26,14 +26,14 @@ pub fn build(index_folder: Path, site: Path) -> Summary {
   var summary = Summary {}, tagged = Set<Text>()
   written = editor.write((edit writer) => {
     for file in files {
-      match file.read(editor.manifest.withdrawn) {
+      reading = file.read(editor.manifest.withdrawn) else continue
+      match reading {
         :page(page) => {
           writer.add_page(file.name, page)
           summary.indexed += 1
         }
         :tagged => tagged.add(file.name)
-        :withdrawn => {}
-        :unknown_encoding => summary.unreadable.push(file.name)
+        :unknown_encoding => summary.unknown_encoding.push(file.name)
       }
     }
   })
@@ -44,8 +44,8 @@ pub fn build(index_folder: Path, site: Path) -> Summary {
 }
 
 // Adds a segment that has the pages whose title or text has changed, and hides those that have left
-// the site or gained a noindex tag. A page that can no longer be read is hidden too, since its old
-// copy is out of date.
+// the site or gained a noindex tag. A page whose encoding is now unknown is hidden too, since its
+// old copy is out of date. A file that can't be read at all fails the update.
 pub fn update(index_folder: Path, site: Path) -> Summary {
   claim before Writer.add_page(_, name, _) {
     last folder.read_manifest returned found and not folder.is_withdrawn(found, name)
@@ -84,8 +84,8 @@ pub fn update(index_folder: Path, site: Path) -> Summary {
 
   var editor = Editor.open(index_folder)
   index = editor.open_index(:held)
-  var changed = List<(Text, Page)>(), present = Set<Text>(), unreadable = List<Text>()
-  var tagged = Set<Text>()
+  var changed = List<(Text, Page)>(), present = Set<Text>()
+  var tagged = Set<Text>(), unknown_encoding = List<Text>()
   for file in sites.list_pages(site) {
     invariant every (name, _) in changed {
       not editor.manifest.withdrawn.has(name) and present.has(name)
@@ -93,14 +93,14 @@ pub fn update(index_folder: Path, site: Path) -> Summary {
 
     invariant every name in present { sites.gave_page(name) }
 
-    match take file.read(editor.manifest.withdrawn) {
+    reading = file.read(editor.manifest.withdrawn) else continue
+    match take reading {
       :page(page) => {
         present.add(file.name)
         if not is_up_to_date(index, file.name, page) { changed.push((file.name, page)) }
       }
       :tagged => tagged.add(file.name)
-      :withdrawn => {}
-      :unknown_encoding => unreadable.push(file.name)
+      :unknown_encoding => unknown_encoding.push(file.name)
     }
   }
 
@@ -118,7 +118,7 @@ pub fn update(index_folder: Path, site: Path) -> Summary {
     editor.save_lists()
   }
 
-  Summary { indexed: changed.size, removed: removed.size, unreadable }
+  Summary { indexed: changed.size, removed: removed.size, unknown_encoding }
 }
 
 fn hide_all(edit writer: Writer, names: [Text]) {

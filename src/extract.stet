@@ -9,11 +9,11 @@ import ./segment { Page }
 
 pub type Format = html | plain
 
-// A file isn't UTF-8, and either names no other encoding or isn't valid in the one that it names.
-pub data UnknownEncoding {}
-
-// A page has a noindex tag, which asks for it to be kept out of searches.
-pub data Tagged {}
+// What a file gives the index: a page, or the reason why it has none.
+pub type Reading =
+  | page(Page)
+  | tagged            // It has a noindex tag, which asks for it to be kept out of searches.
+  | unknown_encoding  // It isn't UTF-8, or valid in another encoding that it names.
 
 // Returns none if a file of this name isn't a page.
 pub fn format_of(name: Str) -> Format? {
@@ -25,19 +25,19 @@ pub fn format_of(name: Str) -> Format? {
   }
 }
 
-pub fn page(contents: [u8], format: Format) -> Page {
-  source = decode(contents, format)
+pub fn reading_of(contents: [u8], format: Format) -> Reading {
+  source = decode(contents, format) else return :unknown_encoding
   match format {
-    :html => html_page(source)
-    :plain => Page { title: "", text: tidy(source) }
+    :html => read_html(source)
+    :plain => :page(Page { title: "", text: tidy(source) })
   }
 }
 
 // Valid UTF-8 wins over a page's own label, which often stays TIS-620 after it has been converted.
-fn decode(contents: [u8], format: Format) -> Text {
-  if looks_like_thai_utf16(contents) { fail UnknownEncoding {} }
+fn decode(contents: [u8], format: Format) -> Text? {
+  if looks_like_thai_utf16(contents) { return none }
   if contents.utf8() is some(text) { return text }
-  decode_as_labeled(contents, format) catch _ { fail UnknownEncoding {} }
+  decode_as_labeled(contents, format) catch _ { return none }
 }
 
 // In UTF-16, a Thai character is 0x0E and another byte below 0x80, which would pass for UTF-8.
@@ -50,7 +50,7 @@ fn decode_as_labeled(contents: [u8], format: Format) -> Text {
   }
 }
 
-fn html_page(source: Str) -> Page {
+fn read_html(source: Str) -> Reading {
   var title = "", text = "", is_in_title = false, is_tagged = false
   elements.each_token(source, (token, is_shown) => match token {
     :start(tag) => {
@@ -69,8 +69,7 @@ fn html_page(source: Str) -> Page {
     :text(_) | :comment(_) => {}
   })
 
-  if is_tagged { fail Tagged {} }
-  Page { title: tidy(title), text: tidy(text) }
+  if is_tagged { :tagged } else { :page(Page { title: tidy(title), text: tidy(text) }) }
 }
 
 fn is_noindex(tag: html.Tag) -> Bool {

@@ -1,5 +1,10 @@
 import ./tis_620
 
+fn page(contents: [u8], format: Format) -> Page {
+  :page(found) = reading_of(contents, format) else panic("that gave no page")
+  found
+}
+
 fn text_of(source: Str) -> Text { page(source.bytes, :html).text }
 
 test "pages are known by their extensions" {
@@ -221,10 +226,7 @@ test "what stands in for a frame isn't text" {
 
 const noindex = `<meta name="robots" content="noindex">`
 
-fn is_tagged(source: Str) -> Bool {
-  _ = page(source.bytes, :html) catch Tagged(_) { return true }
-  false
-}
+fn is_tagged(source: Str) -> Bool { reading_of(source.bytes, :html) is :tagged }
 
 test "a noindex tag may be written in many ways" {
   expect is_tagged(
@@ -390,9 +392,9 @@ test "only a real <noscript> that has an end tag ends what's in it" {
 
 test "a noindex tag is found in any encoding that can be read" {
   water: List<u8> = [0xb9, 0xe9, 0xd3]
-  expect page(concat([noindex, water, "<meta charset=tis-620>"]), :html) fails Tagged {}
-  expect page(utf16([0xfeff] + noindex.bytes.map(c => u16(c)), :big), :html) fails Tagged {}
-  expect page(concat([noindex, water]), :html) fails UnknownEncoding {}
+  expect reading_of(concat([noindex, water, "<meta charset=tis-620>"]), :html) == :tagged
+  expect reading_of(utf16([0xfeff] + noindex.bytes.map(c => u16(c)), :big), :html) == :tagged
+  expect reading_of(concat([noindex, water]), :html) == :unknown_encoding
 }
 
 test "a plain file has no markup" {
@@ -419,8 +421,8 @@ test "a page may be in TIS-620 if it says so" {
   )
   expect page(concat([label, water]), :html).text == "น้ำ"
   expect text_of("{label}น้ำ") == "น้ำ"
-  expect page(water, each(Format.all)) fails UnknownEncoding {}
-  expect page(concat(["<meta charset=utf-8>", water]), :html) fails UnknownEncoding {}
+  expect reading_of(water, each(Format.all)) == :unknown_encoding
+  expect reading_of(concat(["<meta charset=utf-8>", water]), :html) == :unknown_encoding
 }
 
 test "a page's charset may be named in its body" {
@@ -450,8 +452,8 @@ test "a page is read in the charset that it names, wherever it names it" (openin
   )
   expect page(concat([opening, water, label, water, "<meta charset=utf-8>"]), :html)
     == Page { title: "", text: "น้ำน้ำ" }
-  expect page(concat([opening, water]), :html) fails UnknownEncoding {}
-  expect page(concat([opening, label, water]), :plain) fails UnknownEncoding {}
+  expect reading_of(concat([opening, water]), :html) == :unknown_encoding
+  expect reading_of(concat([opening, label, water]), :plain) == :unknown_encoding
 }
 
 table Declaration | source: Str {
@@ -504,11 +506,7 @@ fn expect_same_as_in_utf8(opening: Str) {
   source = "{opening}<p>น้ำท่วม"
   contents = tis_620.encode(source)
   expect decode(contents, :html) == source
-  if is_tagged(source) {
-    expect page(contents, :html) fails Tagged {}
-  } else {
-    expect page(contents, :html) == page(source.bytes, :html)
-  }
+  expect reading_of(contents, :html) == reading_of(source.bytes, :html)
 }
 
 test "a page in TIS-620 that names its charset is read as the same page in UTF-8 is" (
@@ -536,13 +534,14 @@ test "the first tag that names a known charset wins, in the head or the body" {
 test "an XML declaration serves just if no tag names a known charset" {
   opening = "{Declaration.thai.source}{each("", "<body>")}{each(Filler.all).source}"
   expect_same_as_in_utf8(opening)
-  expect decode(tis_620.encode("{opening}<meta charset=iso-8859-1>น้ำ"), :html).ends_with(">¹éÓ")
-  expect page(tis_620.encode("{opening}<meta charset=utf-8>น้ำ"), :html) fails UnknownEncoding {}
+  expect decode(tis_620.encode("{opening}<meta charset=iso-8859-1>น้ำ"), :html) is some(source)
+    and source.ends_with(">¹éÓ")
+  expect reading_of(tis_620.encode("{opening}<meta charset=utf-8>น้ำ"), :html) == :unknown_encoding
 }
 
 test "a byte order mark, or a declaration in UTF-16, wins over a tag" {
   rest = tis_620.encode("{each("<head>", "<body>")}<meta charset=tis-620>น้ำท")
-  expect page(concat(["\u{feff}", rest]), :html) fails UnknownEncoding {}
+  expect reading_of(concat(["\u{feff}", rest]), :html) == :unknown_encoding
   signature = each("\u{feff}", `<?xml version="1.0"?>`)
   start = utf16("{signature}ก".char_list().map(c => u16(Int(c))), each(ByteOrder.all))
   expect page(start + rest, :html).text.starts_with("ก")
@@ -570,7 +569,7 @@ test "Thai in UTF-16 is read rightly or left out, and never lost" (
   units = before.map(c => u16(c)) + [0x0e01] + thai.map(c => u16(c)) + after.map(c => u16(c))
   text = units.map(unit => "{Char.of(u32(unit)) else panic("it's no surrogate")}").join("")
   expect page(utf16([0xfeff] + units, order), format) == page(text.bytes, format)
-  expect page(utf16(units, order), format) fails UnknownEncoding {}
+  expect reading_of(utf16(units, order), format) == :unknown_encoding
 }
 
 fn utf16(units: [u16], order: ByteOrder) -> List<u8> {

@@ -106,13 +106,13 @@ fn run(command: Command) -> u8 {
 fn count_pages(count: Int) -> Text { count.with_noun("page", "pages") }
 
 fn print_summary(summary: edits.Summary) -> u8 {
-  for name in summary.unreadable {
+  for name in summary.unknown_encoding {
     print_error("left out {printed(name)}: it isn't UTF-8, or valid in a charset that it names")
   }
 
   removed = if summary.removed > 0 { ", and removed {summary.removed}" } else { "" }
   Console.print("indexed {count_pages(summary.indexed)}{removed}")
-  if summary.unreadable.is_empty() { 0 } else { exit_pages_left_out }
+  if summary.unknown_encoding.is_empty() { 0 } else { exit_pages_left_out }
 }
 
 fn run_withdraw(index_folder: Path, names: Set<Text>, options: WithdrawOptions) -> u8 {

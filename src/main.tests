@@ -189,7 +189,7 @@ test "an update notices a new title, though the text is the same, and a merge ke
   })
 }
 
-test "the old copy of a page that can no longer be read isn't searched" with scenarios {
+test "the old copy of a page whose encoding is now unknown isn't searched" with scenarios {
   with_index(() => {
     write_file("site/forest.htm", [0xb9, 0xe9, 0xd3])
     expect run_command("update ix site").exit_code == 3
@@ -540,7 +540,7 @@ test "tagged pages are listed as withdrawn, and can't be restored" with scenario
   })
 }
 
-test "a tagged page is listed until its file is deleted or can't be read, and takes no extra file"
+test "a tagged page is listed until it's deleted or its encoding is unknown, and takes no extra file"
     with scenarios {
   with_index(() => {
     write_file("site/a.html", noindex)

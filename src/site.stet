@@ -1,7 +1,6 @@
 // The folder of plain files that's being indexed.
 import io
-import ./extract
-import ./segment { Page }
+import ./extract { Reading }
 
 // `name` is the path below the site's folder, such as news/2570.html.
 pub data PageFile { name: Text, path: Path, format: extract.Format }
@@ -21,34 +20,20 @@ pub fn is_page_name(name: Str) -> Bool {
 
 fn is_hidden(name: Str) -> Bool { name.starts_with(".") or name.contains("/.") }
 
-// What a file gives the index: a page, or the reason why it has none.
-pub type Reading = page(Page) | tagged | withdrawn | unknown_encoding
-
 // Whether a file of this name has been read, and gave a page.
 pub spec fn gave_page(name: Str) -> Bool {
-  any PageFile.read(file, _) returned :page(_) { file.name == name }
+  any PageFile.read(file, _) returned some(:page(_)) { file.name == name }
 }
 
-pub fn PageFile.read(self, withdrawn: Set<Text>) -> Reading {
-  claim if succeeds and extract.page failed extract.Tagged(_) { result is :tagged }
-  claim if succeeds and result is :page(_) { not withdrawn.has(@name) }
+// Returns none for a page that's withdrawn by hand, unless it's tagged too.
+pub fn PageFile.read(self, withdrawn: Set<Text>) -> Reading? {
+  claim if succeeds and extract.reading_of returned :tagged { result is some(:tagged) }
+  claim if succeeds and result is some(:page(_)) { not withdrawn.has(@name) }
 
-  if not withdrawn.has(@name) { return @read_contents() }
-  if @format is :plain { return :withdrawn }
+  if not withdrawn.has(@name) { return extract.reading_of(io.read(@path), @format) }
+  if @format is :plain { return none }
 
   // A withdrawn page stays out whatever its file has, so one that can't be read stops nothing.
-  reading = @read_contents() catch io.Error(_) { return :withdrawn }
-  if reading is :tagged { :tagged } else { :withdrawn }
-}
-
-fn PageFile.read_contents(self) -> Reading {
-  contents = io.read(@path)
-  page = extract.page(contents, @format) catch e {
-    return match e {
-      extract.Tagged(_) => :tagged
-      extract.UnknownEncoding(_) => :unknown_encoding
-    }
-  }
-
-  :page(page)
+  contents = io.read(@path) catch _ { return none }
+  if extract.reading_of(contents, @format) is :tagged { :tagged } else { none }
 }

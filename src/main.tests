@@ -7,7 +7,12 @@ import server/scenarios {
 }
 import ./tis_620
 
-// Runs a test's commands on a machine that has a small site, and its index in ix.
+// Runs a test's commands on a machine that has these files, each a path and its text.
+fn with_site(files: [(Str, Str)], scene: fn()) {
+  scenarios.run(main, autostart: false, files: files.map(x => (x.0, x.1.bytes)), scene)
+}
+
+// Runs them on a machine that has a small site, and its index in ix.
 fn with_index(scene: fn()) {
   files = [
     ("site/index.html", "<title>กรมน้ำ</title><p>ประหยัด<b>น้ำ</b>วันนี้"),
@@ -15,7 +20,7 @@ fn with_index(scene: fn()) {
     ("site/forest.htm", "ป่าไม้"),
   ]
 
-  scenarios.run(main, autostart: false, files: files.map(x => (x.0, x.1.bytes)), () => {
+  with_site(files, () => {
     expect run_command("build ix site") == CommandResult { stdout: "indexed 3 pages\n" }
     scene()
   })
@@ -31,6 +36,15 @@ fn found(phrase: Str) -> List<Text> {
 
 fn refusal(message: Str) -> CommandResult {
   CommandResult { exit_code: 2, stderr: "thaisearch: {message}\n" }
+}
+
+// What a build or an update gives if it leaves out one page for its encoding.
+fn left_out(name: Str, stdout: Str) -> CommandResult {
+  CommandResult {
+    exit_code: 3,
+    stdout,
+    stderr: "thaisearch: left out {name}: it isn't UTF-8, or valid in a charset that it names\n",
+  }
 }
 
 test "a search prints the pages that have the phrase, with the most matches first" with scenarios {
@@ -118,22 +132,14 @@ test "hidden files and other formats aren't pages" with scenarios {
 test "a page in an unknown encoding is reported, and the rest are indexed" with scenarios {
   with_index(() => {
     write_file("site/old.txt", [0xb9, 0xe9, 0xd3])
-    expect run_command("build ix site") == CommandResult {
-      exit_code: 3,
-      stdout: "indexed 3 pages\n",
-      stderr: "thaisearch: left out old.txt: it isn't UTF-8, or valid in a charset that it names\n",
-    }
+    expect run_command("build ix site") == left_out("old.txt", "indexed 3 pages\n")
   })
 }
 
 test "Thai in UTF-16 with no byte order mark is reported too" with scenarios {
   with_index(() => {
     write_file("site/old.txt", "\u{19}\u{e}I\u{e}3\u{e}\u{17}\u{e}H\u{e}'\u{e}!\u{e}")  // น้ำท่วม
-    expect run_command("build ix site") == CommandResult {
-      exit_code: 3,
-      stdout: "indexed 3 pages\n",
-      stderr: "thaisearch: left out old.txt: it isn't UTF-8, or valid in a charset that it names\n",
-    }
+    expect run_command("build ix site") == left_out("old.txt", "indexed 3 pages\n")
   })
 }
 
@@ -363,7 +369,7 @@ test "scripts stay hidden, UTF-16 is reported, and an embargoed page stays out" 
     ("site/rain.txt", "ฝนตกน้ำท่วม\n"),
   ]
 
-  scenarios.run(main, autostart: false, files: files.map(x => (x.0, x.1.bytes)), () => {
+  with_site(files, () => {
     built = run_command("build ix site")
     expect built.exit_code == 3 and built.stdout == "indexed 3 pages\n"
     expect built.stderr.contains("old.txt")
@@ -406,7 +412,7 @@ test "a loose search finds a phrase however it was typed, and shows it as it was
     ("site/table.html", "<table><tr><td>PM2.5 ปี<td>25<td>70</table><p>P M 2.5 ปี 2570"),
   ]
 
-  scenarios.run(main, autostart: false, files: files.map(x => (x.0, x.1.bytes)), () => {
+  with_site(files, () => {
     expect run_command("build ix site") == CommandResult { stdout: "indexed 6 pages\n" }
     expect run_command("search --loose ix สำนักงานน้ำแห่งชาติ") == CommandResult {
       stdout: "b.html (2 matches) สํานักงานนํ้าเเห่งชาติ\n"
@@ -507,7 +513,7 @@ fn has_tag(name: Str) -> CommandResult {
 }
 
 test "tagged pages are listed as withdrawn, and can't be restored" with scenarios {
-  files = [
+  files: [(Str, Str)] = [
     ("site/news.html", "<title>ข่าว</title><p>ประกาศผลสอบ"),
     ("site/draft.html", "{noindex}<title>ร่าง</title><p>ร่างประกาศผลสอบ"),
     ("site/hr/names.html", "<p>รายชื่อตามผลสอบ</p><META CONTENT='nofollow,NONE' NAME=Robots>"),
@@ -520,7 +526,7 @@ test "tagged pages are listed as withdrawn, and can't be restored" with scenario
     ("site/howto.txt", "{noindex} ใช้ซ่อนหน้าที่ยังไม่เผยแพร่ เช่น หน้าร่างของผลสอบ"),
   ]
 
-  scenarios.run(main, autostart: false, files: files.map(x => (x.0, x.1.bytes)), () => {
+  with_site(files, () => {
     expect run_command("build ix site") == CommandResult { stdout: "indexed 4 pages\n" }
     expect run_command("search ix ผลสอบ --excerpts 0").stdout
       == "google.html (1 match)\nhowto.txt (1 match)\nnews.html (1 match) ข่าว\nold.html (1 match)\n"
@@ -553,11 +559,7 @@ test "a tagged page is listed until it's deleted or its encoding is unknown, and
     write_file("site/b.html", concat([noindex, [0xb9, 0xe9, 0xd3]]))
     (command, message) =
       each(("update ix site", "indexed 0 pages\n"), ("build ix site", "indexed 3 pages\n"))
-    expect run_command(command) == CommandResult {
-      exit_code: 3,
-      stdout: message,
-      stderr: "thaisearch: left out b.html: it isn't UTF-8, or valid in a charset that it names\n",
-    }
+    expect run_command(command) == left_out("b.html", message)
 
     expect run_command("status ix").stdout == "3 pages in 1 file\n"
   })
@@ -604,7 +606,7 @@ test "a tagged page that's withdrawn by hand too stays out without its tag, unti
 
 test "a tracking snippet doesn't lose the rest of its page" with scenarios {
   snippet = `<noscript><iframe src="ns.html"/></noscript>`
-  files = [
+  files: [(Str, Str)] = [
     ("site/news.html", "<title>ข่าว</title><body>{snippet}<p>ประกาศผลสอบ"),
     ("site/draft.html", "<title>รายชื่อลับ</title><body>{snippet}{noindex}"),
     ("site/js.html", "<body>{snippet}<script>s=\"<iframe></iframe>รหัสลับ\"</script>"),
@@ -617,7 +619,7 @@ test "a tracking snippet doesn't lose the rest of its page" with scenarios {
     ("site/map.html", `<p>แผนที่<iframe src="map.html"/><p>ผลสอบ`),
   ]
 
-  scenarios.run(main, autostart: false, files: files.map(x => (x.0, x.1.bytes)), () => {
+  with_site(files, () => {
     expect run_command("build ix site") == CommandResult { stdout: "indexed 5 pages\n" }
     expect run_command("search ix ผลสอบ") == CommandResult {
       stdout: "style.html (2 matches)\n  [ผลสอบ]รอบสาม [ผลสอบ]ซ่อม\n"
@@ -649,7 +651,7 @@ test "a robots tag withdraws its page however it's punctuated, unless it's only 
     ),
   ]
 
-  scenarios.run(main, autostart: false, files: files.map(x => (x.0, x.1.bytes)), () => {
+  with_site(files, () => {
     expect run_command("build ix site") == CommandResult { stdout: "indexed 2 pages\n" }
     expect run_command("status ix").stdout
       == "2 pages in 1 file\nwithdrawn: both.html (noindex)\nwithdrawn: colon.html (noindex)\n"
@@ -672,29 +674,25 @@ test "a robots tag withdraws its page however it's punctuated, unless it's only 
 const late_charset = `<body><meta charset="tis-620">`
 
 fn expect_read_in_tis_620(opening: Str) {
-  write_file("site/p.html", tis_620.encode("{opening}<p>น้ำท่วม"))
-  expect run_command("build ix site") == CommandResult { stdout: "indexed 1 page\n" }
-  expect run_command("search ix น้ำ") == CommandResult { stdout: "p.html (1 match)\n  [น้ำ]ท่วม\n" }
+  with_site([], () => {
+    write_file("site/p.html", tis_620.encode("{opening}<p>น้ำท่วม"))
+    expect run_command("build ix site") == CommandResult { stdout: "indexed 1 page\n" }
+    expect run_command("search ix น้ำ") == CommandResult { stdout: "p.html (1 match)\n  [น้ำ]ท่วม\n" }
+  })
 }
 
 test "a charset in the body wins over an XML declaration" with scenarios {
   declaration = "<?xml version=\"1.0\" encoding=\"{each("iso-8859-1", "utf-8")}\"?>"
-  scenarios.run(main, autostart: false, () => {
-    expect_read_in_tis_620("{declaration}<html>{late_charset}")
-  })
+  expect_read_in_tis_620("{declaration}<html>{late_charset}")
 }
 
 test "a tag in a template doesn't withdraw a page whose charset is in its body" with scenarios {
-  scenarios.run(main, autostart: false, () => {
-    expect_read_in_tis_620("{late_charset}<template>{noindex}</template>")
-  })
+  expect_read_in_tis_620("{late_charset}<template>{noindex}</template>")
 }
 
 test "a reference in a <meta> doesn't lose a page whose charset is in its body" with scenarios {
   description = "<meta name=\"description\" content=\"{each("&ldquo;ข่าว&rdquo;", "&#3585;")}\">"
-  scenarios.run(main, autostart: false, () => {
-    expect_read_in_tis_620("<head>{description}</head>{late_charset}")
-  })
+  expect_read_in_tis_620("<head>{description}</head>{late_charset}")
 }
 
 // Leaves ix with a main file and two extra ones, which replace one page and withdraw another.
@@ -778,7 +776,7 @@ fn write_index(files: [(Text, Text)]) {
 
 fn with_old_index(scene: fn()) {
   files = [("site/a.txt", "นํ้า"), ("site/b.txt", "น้ำ"), ("site/c.txt", "น้ำมา")]
-  scenarios.run(main, autostart: false, files: files.map(x => (x.0, x.1.bytes)), () => {
+  with_site(files, () => {
     write_index(old_index)
     scene()
   })
@@ -827,7 +825,7 @@ const index_with_tagged_page: List<(Text, Text)> = [
 
 test "an older index loses its tagged pages at the next update" with scenarios {
   files = [("site/a.html", "<meta name=robots content=none>ก"), ("site/b.txt", "ก")]
-  scenarios.run(main, autostart: false, files: files.map(x => (x.0, x.1.bytes)), () => {
+  with_site(files, () => {
     write_index(index_with_tagged_page)
     expect found("ก") == ["a.html", "b.txt"]
     expect run_command("update ix site")
@@ -868,7 +866,7 @@ test "an update puts right the pages that an older program misread" with scenari
     ("site/g.html", "<meta name=description content='&rdquo;'>{late_charset}ก"),
   ]
 
-  scenarios.run(main, autostart: false, () => {
+  with_site([], () => {
     for (path, source) in files { write_file(path, tis_620.encode(source)) }
     write_index(misread_index)
     expect found("ก") == ["b.html", "c.html"] and found("¡") == ["e.html"]
@@ -910,7 +908,7 @@ const current_index: List<(Text, Text)> = [
 
 test "the index's files are written as they were, byte for byte" with scenarios {
   files = [("site/a.html", "<title>นํ้า</title>A"), ("site/b.txt", "ก"), ("site/c.html", noindex)]
-  scenarios.run(main, autostart: false, files: files.map(x => (x.0, x.1.bytes)), () => {
+  with_site(files, () => {
     for command in ["build ix site", "withdraw ix b.txt"] {
       expect run_command(command).exit_code == 0
     }
@@ -931,7 +929,7 @@ test "a site is built, moved, withdrawn from and merged, and each command sees t
     ("site/a.css", "นานา"),
   ]
 
-  scenarios.run(main, autostart: false, files: files.map(x => (x.0, x.1.bytes)), () => {
+  with_site(files, () => {
     expect run_command("build ix site") == CommandResult { stdout: "indexed 5 pages\n" }
     expect run_command("search ix นานา --limit 3") == CommandResult {
       stdout: "b.txt (2 matches)\n  [นานา]นา\na.html (1 match) นานา\n  [นานา] ชาติ\n"
@@ -1045,7 +1043,7 @@ test "a damaged or missing segment is reported, and a build mends it" with scena
 test "with any byte of a segment damaged, a command is refused or does what it always did"
     with scenarios {
   set_time_limit(120s)
-  scenarios.run(main, autostart: false, files: [("site/a.txt", "กาก".bytes)], () => {
+  with_site([("site/a.txt", "กาก")], () => {
     expect run_command("build ix site").exit_code == 0
     sound = read_file_bytes("ix/000001.segment") else panic("there's no segment")
     refused = refusal("ix/000001.segment is damaged; build the index again")

@@ -136,10 +136,14 @@ test "a page in an unknown encoding is reported, and the rest are indexed" with 
   })
 }
 
+// This is น้ำท่วม, with no byte order mark.
+const flood_in_utf16 = "\u{19}\u{e}I\u{e}3\u{e}\u{17}\u{e}H\u{e}'\u{e}!\u{e}"
+
 test "Thai in UTF-16 with no byte order mark is reported too" with scenarios {
   with_index(() => {
-    write_file("site/old.txt", "\u{19}\u{e}I\u{e}3\u{e}\u{17}\u{e}H\u{e}'\u{e}!\u{e}")  // น้ำท่วม
+    write_file("site/old.txt", flood_in_utf16)
     expect run_command("build ix site") == left_out("old.txt", "indexed 3 pages\n")
+    expect found("น้ำท่วม") == ["news/rain.txt"]
   })
 }
 
@@ -358,24 +362,36 @@ test "a name that's printed is safe to show, and withdraws or restores just its 
   })
 }
 
-test "scripts stay hidden, UTF-16 is reported, and an embargoed page stays out" with scenarios {
+test "a script in a drawing or after one stays hidden, and the text after it is found"
+    with scenarios {
   files = [
     ("site/icon.html", `<svg><script>for(i=0;i<n;i++){}</script></svg><p>ภาพน้ำท่วม`),
     (
       "site/menu.html",
       `<div><svg><path d="M0"/></div><script>var s="<p>น้ำท่วมลับ</p>";</script><p>ข่าวน้ำท่วม`,
     ),
-    ("site/old.txt", "\u{19}\u{e}I\u{e}3\u{e}\u{17}\u{e}H\u{e}'\u{e}!\u{e}"),
+  ]
+
+  with_site(files, () => {
+    expect run_command("build ix site") == CommandResult { stdout: "indexed 2 pages\n" }
+    expect run_command("search ix น้ำท่วม") == CommandResult {
+      stdout: "icon.html (1 match)\n  ภาพ[น้ำท่วม]\nmenu.html (1 match)\n  ข่าว[น้ำท่วม]\n",
+    }
+  })
+}
+
+test "an embargoed page stays out when its file arrives, and other new pages don't" with scenarios {
+  files = [
+    ("site/menu.html", "<p>ข่าวน้ำท่วม"),
+    ("site/old.txt", flood_in_utf16),
     ("site/rain.txt", "ฝนตกน้ำท่วม\n"),
   ]
 
   with_site(files, () => {
-    built = run_command("build ix site")
-    expect built.exit_code == 3 and built.stdout == "indexed 3 pages\n"
-    expect built.stderr.contains("old.txt")
-    drawn = "icon.html (1 match)\n  ภาพ[น้ำท่วม]\nmenu.html (1 match)\n  ข่าว[น้ำท่วม]\n"
+    expect run_command("build ix site") == left_out("old.txt", "indexed 2 pages\n")
+    menu = "menu.html (1 match)\n  ข่าว[น้ำท่วม]\n"
     expect run_command("search ix น้ำท่วม")
-      == CommandResult { stdout: "{drawn}rain.txt (1 match)\n  ฝนตก[น้ำท่วม]\n" }
+      == CommandResult { stdout: "{menu}rain.txt (1 match)\n  ฝนตก[น้ำท่วม]\n" }
 
     expect run_command("withdraw ix news/plan.html") == refusal(
       "the index has no page news/plan.html; nothing was withdrawn; "
@@ -393,7 +409,7 @@ test "scripts stay hidden, UTF-16 is reported, and an embargoed page stays out" 
     write_file("site/news/today.txt", "น้ำท่วมลดแล้ว\n")
     expect run_command("update ix site") == CommandResult { stdout: "indexed 1 page\n" }
     expect run_command("search ix น้ำท่วม")
-      == CommandResult { stdout: "{drawn}news/today.txt (1 match)\n  [น้ำท่วม]ลดแล้ว\n" }
+      == CommandResult { stdout: "{menu}news/today.txt (1 match)\n  [น้ำท่วม]ลดแล้ว\n" }
     expect run_command("restore ix news/plan.html")
       == CommandResult { stdout: "restored 1 page, for the next update to index\n" }
   })

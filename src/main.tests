@@ -1,19 +1,20 @@
-// These tests run the real main on a simulated machine.
+// Helpers that run the real main on a simulated machine, and tests of the command line as a whole.
+// Each rule's tests of this kind are in commands/.
 import codec
 import shlex
 import server/scenarios {
-  CommandResult, main_host, check_all_or_nothing, check_concurrent, read_file, read_file_bytes,
+  CommandResult, check_all_or_nothing, check_concurrent, main_host, read_file, read_file_bytes,
   remove_file, run_command, write_file,
 }
 import ./tis_620
 
 // Runs a test's commands on a machine that has these files, each a path and its text.
-fn with_site(files: [(Str, Str)], scene: fn()) {
+pub fn with_site(files: [(Str, Str)], scene: fn()) {
   scenarios.run(main, autostart: false, files: files.map(x => (x.0, x.1.bytes)), scene)
 }
 
 // Runs them on a machine that has a small site, and its index in ix.
-fn with_index(scene: fn()) {
+pub fn with_index(scene: fn()) {
   files = [
     ("site/index.html", "<title>กรมน้ำ</title><p>ประหยัด<b>น้ำ</b>วันนี้"),
     ("site/news/rain.txt", "ฝนตกน้ำท่วม"),
@@ -27,19 +28,19 @@ fn with_index(scene: fn()) {
 }
 
 // Returns the names of the pages that a search of ix prints.
-fn found(phrase: Str) -> List<Text> {
+pub fn found(phrase: Str) -> List<Text> {
   outcome = run_command("search ix '{phrase}'")
   expect outcome.stderr == ""
   expect outcome.exit_code == if outcome.stdout.is_empty() { 1 } else { 0 }
   outcome.stdout.lines().filter(line => not line.starts_with(" ")).map(line => copy line.cut(' ').0)
 }
 
-fn refusal(message: Str) -> CommandResult {
+pub fn refusal(message: Str) -> CommandResult {
   CommandResult { exit_code: 2, stderr: "thaisearch: {message}\n" }
 }
 
 // What a build or an update gives if it leaves out one page for its encoding.
-fn left_out(name: Str, stdout: Str) -> CommandResult {
+pub fn left_out(name: Str, stdout: Str) -> CommandResult {
   CommandResult {
     exit_code: 3,
     stdout,
@@ -47,87 +48,27 @@ fn left_out(name: Str, stdout: Str) -> CommandResult {
   }
 }
 
-test "a search prints the pages that have the phrase, with the most matches first" with scenarios {
-  with_index(() => {
-    expect run_command("search ix น้ำ") == CommandResult {
-      stdout: "index.html (2 matches) กรมน้ำ\n  กรม[น้ำ] ประหยัด[น้ำ]วันนี้\n"
-        + "news/rain.txt (1 match)\n  ฝนตก[น้ำ]ท่วม\n",
-    }
-
-    expect found("ประหยัดน้ำ") == ["index.html"]
-    expect found(" น้ำ\u{200b}ท่วม ") == ["news/rain.txt"]
-    expect found("ปา").is_empty()
-  })
-}
-
-test "a search can print fewer pages and excerpts" with scenarios {
-  with_index(() => {
-    expect run_command("search ix น้ำ --limit 1 --excerpts 0") == CommandResult {
-      stdout: "index.html (2 matches) กรมน้ำ\n",
-      stderr: "thaisearch: showing 1 of 2 pages\n",
-    }
-
-    expect run_command("search ix น้ำ --limit 0").exit_code == 2
-    expect run_command("search ix น้ำ --excerpts -1").exit_code == 2
-  })
-}
-
-test "a search prints three excerpts of a page, unless it's told otherwise" with scenarios {
-  with_index(() => {
-    write_file("site/long.txt", "ลับ{"-".repeat(60)}".repeat(5))
-    expect run_command("update ix site").exit_code == 0
-    expect run_command("search ix ลับ").stdout.count("[ลับ]") == 3
-    expect run_command("search ix ลับ --excerpts 9").stdout.count("[ลับ]") == 5
-  })
-}
-
 // Damages the stored text of the page that has these words, so that a search fails if it reads it.
-fn spoil_page(words: Str) {
+pub fn spoil_page(words: Str) {
   var saved = read_file_bytes("ix/000001.segment") else panic("there's no segment")
   at = saved.find_bytes(words) else panic("no page has {words}")
   saved[at] ^= 1
   write_file("ix/000001.segment", saved)
 }
 
-test "a search reads the stored text of only the pages that it prints" with scenarios {
-  with_index(() => {
-    best = run_command("search ix น้ำ --limit 1")
-    expect best.exit_code == 0
-    spoil_page("ป่าไม้")
-    expect found("น้ำ") == ["index.html", "news/rain.txt"]
-    spoil_page("ฝนตกน้ำท่วม")
-    expect run_command("search ix น้ำ --limit 1") == best
-    expect run_command("search ix น้ำ --limit 2").exit_code == 2
-  })
+// Leaves ix with a main file and two extra ones, which replace one page and withdraw another.
+pub fn add_extras() {
+  write_file("site/forest.htm", "ป่าต้นน้ำ")
+  expect run_command("update ix site").exit_code == 0
+  expect run_command("withdraw ix index.html").exit_code == 0
 }
 
-test "a page can't send control characters to the terminal" with scenarios {
-  with_index(() => {
-    write_file("site/a\n.html", "<title>\u{1b}c</title>&#27;cลับ")
-    expect run_command("build ix site").exit_code == 0
-    expect run_command("search ix ลับ").stdout == "a\\x0a.html (1 match) c\n  c c[ลับ]\n"
-  })
-}
+pub const noindex = `<meta name="robots" content="noindex">`
 
-test "a build replaces the index, and leaves other files in its folder alone" with scenarios {
-  with_index(() => {
-    write_file("ix/7.segment", "mine")
-    write_file("site/forest.htm", "ป่าชายเลน")
-    expect run_command("build ix site").exit_code == 0
-    expect found("ป่าไม้").is_empty() and found("ชายเลน") == ["forest.htm"]
-    expect read_file("ix/000001.segment") is none and read_file("ix/7.segment") == "mine"
-  })
-}
+pub const late_charset = `<body><meta charset="tis-620">`
 
-test "hidden files and other formats aren't pages" with scenarios {
-  with_index(() => {
-    for name in [".draft.html", ".git/a.txt", "news/.old/a.txt", "a.css"] {
-      write_file("site/{name}", "ลับ")
-    }
-
-    expect run_command("build ix site").stdout == "indexed 3 pages\n"
-  })
-}
+// This is น้ำท่วม, with no byte order mark.
+pub const flood_in_utf16 = "\u{19}\u{e}I\u{e}3\u{e}\u{17}\u{e}H\u{e}'\u{e}!\u{e}"
 
 test "a page in an unknown encoding is reported, and the rest are indexed" with scenarios {
   with_index(() => {
@@ -135,9 +76,6 @@ test "a page in an unknown encoding is reported, and the rest are indexed" with 
     expect run_command("build ix site") == left_out("old.txt", "indexed 3 pages\n")
   })
 }
-
-// This is น้ำท่วม, with no byte order mark.
-const flood_in_utf16 = "\u{19}\u{e}I\u{e}3\u{e}\u{17}\u{e}H\u{e}'\u{e}!\u{e}"
 
 test "Thai in UTF-16 with no byte order mark is reported too" with scenarios {
   with_index(() => {
@@ -157,45 +95,6 @@ test "mistakes on the command line are refused, and change nothing" with scenari
       == refusal("there's no index in typo; make one with build")
     expect run_command("search ix").exit_code == 2
     expect found("ป่าไม้") == ["forest.htm"]
-  })
-}
-
-test "after an update, only the newest copy of a page is searched" with scenarios {
-  with_index(() => {
-    first = read_file_bytes("ix/000001.segment")
-    write_file("site/forest.htm", "ป่าชายเลน")
-    write_file("site/new.txt", "น้ำตก")
-    remove_file("site/news/rain.txt")
-    expect run_command("update ix site")
-      == CommandResult { stdout: "indexed 2 pages, and removed 1\n" }
-    expect found("ป่าไม้").is_empty() and found("ป่า") == ["forest.htm"]
-    expect found("น้ำ") == ["index.html", "new.txt"]
-    expect read_file_bytes("ix/000001.segment") == first
-
-    write_file("site/news/rain.txt", "ฝนตกน้ำท่วม")
-    expect run_command("update ix site").stdout == "indexed 1 page\n"
-    expect found("ตก") == ["new.txt", "news/rain.txt"]
-  })
-}
-
-test "an update writes nothing if no text has changed" with scenarios {
-  with_index(() => {
-    write_file("site/forest.htm", "<h1>ป่าไม้</h1>")
-    expect run_command("update ix site") == CommandResult { stdout: "indexed 0 pages\n" }
-    expect read_file_bytes("ix/000002.segment") is none
-  })
-}
-
-test "an update notices a new title, though the text is the same, and a merge keeps it"
-    with scenarios {
-  with_index(() => {
-    write_file("site/forest.htm", "<title>ก</title><p>ข")
-    expect run_command("update ix site").stdout == "indexed 1 page\n"
-    write_file("site/forest.htm", "<title>ก ข</title>")
-    for command in ["update ix site", "merge ix --extras", "merge ix"] {
-      expect run_command(command).exit_code == 0
-      expect run_command("search ix ข").stdout == "forest.htm (1 match) ก ข\n  ก [ข]\n"
-    }
   })
 }
 
@@ -415,93 +314,6 @@ test "an embargoed page stays out when its file arrives, and other new pages don
   })
 }
 
-test "a loose search finds a phrase however it was typed, and shows it as it was" with scenarios {
-  files = [
-    ("site/a.txt", "ประกาศสำนักงานน้ำแห่งชาติ ฉบับที่ ๑"),
-    (
-      "site/b.html",
-      "<title>สํานักงานนํ้าเเห่งชาติ</title><p>ตามท่ีคณะรัฐมนตรีมีมติ เเละมอบหมายให้ สํานักงานนํ้าเเห่งชาติ ดําเนินการต่าง ๆ ตามเเผนงานประจำปีงบประมาณ",
-    ),
-    ("site/c.txt", "ติดต่อ สำนักงาน นำ้\nแห่่งชาติ ได้ทุกวัน"),
-    ("site/d.txt", "สำนักงานนำแห่งชาติ ขายเเกงบนเกาะ"),
-    ("site/dust.html", "<p>ฝุ่น PM ๒.๕ ปี ๒๕๗๐ และ Pm2.5 ปี2570</p>"),
-    ("site/table.html", "<table><tr><td>PM2.5 ปี<td>25<td>70</table><p>P M 2.5 ปี 2570"),
-  ]
-
-  with_site(files, () => {
-    expect run_command("build ix site") == CommandResult { stdout: "indexed 6 pages\n" }
-    expect run_command("search --loose ix สำนักงานน้ำแห่งชาติ") == CommandResult {
-      stdout: "b.html (2 matches) สํานักงานนํ้าเเห่งชาติ\n"
-        + "  [สํานักงานนํ้าเเห่งชาติ] ตามท่ีคณะรัฐมนตรีมีมติ เเละมอ…\n"
-        + "  …รัฐมนตรีมีมติ เเละมอบหมายให้ [สํานักงานนํ้าเเห่งชาติ] ดําเนินการต่าง ๆ ตามเเผนงา…\n"
-        + "a.txt (1 match)\n"
-        + "  ประกาศ[สำนักงานน้ำแห่งชาติ] ฉบับที่ ๑\n"
-        + "c.txt (1 match)\n"
-        + "  ติดต่อ [สำนักงาน นำ้ แห่่งชาติ] ได้ทุกวัน\n",
-    }
-
-    expect run_command("search ix สำนักงานน้ำแห่งชาติ")
-      == CommandResult { stdout: "a.txt (1 match)\n" + "  ประกาศ[สำนักงานน้ำแห่งชาติ] ฉบับที่ ๑\n" }
-
-    expect run_command("search --loose ix 'pm 2.5 ปี 2570'") == CommandResult {
-      stdout: "dust.html (2 matches)\n" + "  ฝุ่น [PM ๒.๕ ปี ๒๕๗๐] และ [Pm2.5 ปี2570]\n",
-    }
-
-    expect run_command("search --loose ix เก")
-      == CommandResult { stdout: "d.txt (1 match)\n" + "  สำนักงานนำแห่งชาติ ขายเเกงบน[เก]าะ\n" }
-
-    expect run_command("withdraw ix a.txt") == CommandResult { stdout: "withdrew 1 page\n" }
-    write_file("site/c.txt", "ติดต่อ สำนักงานน้ำแห่งชาติ ได้ทุกวัน")
-    expect run_command("update ix site") == CommandResult { stdout: "indexed 1 page\n" }
-    expect run_command("search --loose ix สํานักงานนํ้าเเห่งชาติ --limit 2 --excerpts 1")
-      == CommandResult {
-        stdout: "b.html (2 matches) สํานักงานนํ้าเเห่งชาติ\n"
-          + "  [สํานักงานนํ้าเเห่งชาติ] ตามท่ีคณะรัฐมนตรีมีมติ เเละมอ…\n"
-          + "c.txt (1 match)\n"
-          + "  ติดต่อ [สำนักงานน้ำแห่งชาติ] ได้ทุกวัน\n",
-      }
-  })
-}
-
-test "spellings that are rewritten alike give the same output, and overlapping matches all count"
-    with scenarios {
-  with_index(() => {
-    write_file("site/a.html", "<p>นํ้า<p>น้้ำ นำ้</p>นำ")
-    expect run_command("update ix site").exit_code == 0
-    for phrase in ["น้ำน้ำ", " นํ้า  นำ้ ", "น้ํ า\u{200b}น้้ำ"] {
-      expect run_command("search --loose ix '{phrase}'")
-        == CommandResult { stdout: "a.html (2 matches)\n  [นํ้า น้้ำ] นำ้ นำ\n" }
-    }
-
-    expect run_command("search --loose ix ปา") == CommandResult { exit_code: 1 }
-    expect run_command("search --loose ix ' '") == refusal("the phrase is empty")
-  })
-}
-
-test "a loose search reads the stored text of only the pages that it prints" with scenarios {
-  with_index(() => {
-    spoil_page("ป่าไม้")
-    spoil_page("ฝนตกน้ำท่วม")
-    expect run_command("search --loose ix นํ้า --limit 1 --excerpts 0") == CommandResult {
-      stdout: "index.html (2 matches) กรมน้ำ\n",
-      stderr: "thaisearch: showing 1 of 2 pages\n",
-    }
-
-    expect run_command("search --loose ix นํ้า --limit 2").exit_code == 2
-  })
-}
-
-test "page names are never rewritten" with scenarios {
-  with_index(() => {
-    for name in ["A.html", "a.html"] { write_file("site/{name}", "PM") }
-    expect run_command("update ix site").stdout == "indexed 2 pages\n"
-    expect run_command("withdraw ix A.html").exit_code == 0
-    expect run_command("search --loose ix pm").stdout == "a.html (1 match)\n  [PM]\n"
-  })
-}
-
-const noindex = `<meta name="robots" content="noindex">`
-
 test "a page with a noindex tag is left out with no warning, until the tag is taken out"
     with scenarios {
   with_index(() => {
@@ -687,8 +499,6 @@ test "a robots tag withdraws its page however it's punctuated, unless it's only 
   })
 }
 
-const late_charset = `<body><meta charset="tis-620">`
-
 fn expect_read_in_tis_620(opening: Str) {
   with_site([], () => {
     write_file("site/p.html", tis_620.encode("{opening}<p>น้ำท่วม"))
@@ -709,53 +519,6 @@ test "a tag in a template doesn't withdraw a page whose charset is in its body" 
 test "a reference in a <meta> doesn't lose a page whose charset is in its body" with scenarios {
   description = "<meta name=\"description\" content=\"{each("&ldquo;ข่าว&rdquo;", "&#3585;")}\">"
   expect_read_in_tis_620("<head>{description}</head>{late_charset}")
-}
-
-// Leaves ix with a main file and two extra ones, which replace one page and withdraw another.
-fn add_extras() {
-  write_file("site/forest.htm", "ป่าต้นน้ำ")
-  expect run_command("update ix site").exit_code == 0
-  expect run_command("withdraw ix index.html").exit_code == 0
-}
-
-test "a merge changes no answer, and a withdrawn page stays gone" with scenarios {
-  with_index(() => {
-    add_extras()
-    before = run_command("search ix น้ำ")
-    expect found("น้ำ") == ["forest.htm", "news/rain.txt"]
-    for (command, message) in [
-      ("merge ix --extras", "merged 2 files into one\n"),
-      ("merge ix --extras", "nothing to merge\n"),
-      ("merge ix", "merged 2 files into one\n"),
-      ("merge ix", "nothing to merge\n"),
-      ("update ix site", "indexed 0 pages\n"),
-    ] {
-      expect run_command(command) == CommandResult { stdout: message }
-      expect run_command("search ix น้ำ") == before
-      expect found("ป่าไม้").is_empty()
-    }
-  })
-}
-
-test "a full merge writes what a build would, with no trace of a withdrawn page" with scenarios {
-  with_index(() => {
-    add_extras()
-    expect run_command("merge ix").stdout == "merged 3 files into one\n"
-    remove_file("site/index.html")
-    expect run_command("build fresh site").exit_code == 0
-    merged = read_file_bytes("ix/000004.segment") else panic("the merge wrote no file")
-    expect read_file_bytes("fresh/000001.segment") == merged
-    expect not merged.contains("ประหยัด") and not merged.contains("index.html")
-    for number in 1..=3 { expect read_file_bytes("ix/00000{number}.segment") is none }
-  })
-}
-
-test "status shows when a merge is due, and what's withdrawn" with scenarios {
-  with_index(() => {
-    expect run_command("status ix") == CommandResult { stdout: "3 pages in 1 file\n" }
-    add_extras()
-    expect run_command("status ix").stdout == "2 pages in 3 files\nwithdrawn: index.html\n"
-  })
 }
 
 // The program wrote these before it had a loose search. It built a.txt and b.txt, added c.txt in

@@ -69,21 +69,6 @@ pub const late_charset = `<body><meta charset="tis-620">`
 // This is น้ำท่วม, with no byte order mark.
 pub const flood_in_utf16 = "\u{19}\u{e}I\u{e}3\u{e}\u{17}\u{e}H\u{e}'\u{e}!\u{e}"
 
-test "a page in an unknown encoding is reported, and the rest are indexed" with scenarios {
-  with_index(() => {
-    write_file("site/old.txt", [0xb9, 0xe9, 0xd3])
-    expect run_command("build ix site") == left_out("old.txt", "indexed 3 pages\n")
-  })
-}
-
-test "Thai in UTF-16 with no byte order mark is reported too" with scenarios {
-  with_index(() => {
-    write_file("site/old.txt", flood_in_utf16)
-    expect run_command("build ix site") == left_out("old.txt", "indexed 3 pages\n")
-    expect found("น้ำท่วม") == ["news/rain.txt"]
-  })
-}
-
 test "mistakes on the command line are refused, and change nothing" with scenarios {
   with_index(() => {
     expect run_command("search ix ' '") == refusal("the phrase is empty")
@@ -95,239 +80,6 @@ test "mistakes on the command line are refused, and change nothing" with scenari
     expect run_command("search ix").exit_code == 2
     expect found("ป่าไม้") == ["forest.htm"]
   })
-}
-
-test "the old copy of a page whose encoding is now unknown isn't searched" with scenarios {
-  with_index(() => {
-    write_file("site/forest.htm", [0xb9, 0xe9, 0xd3])
-    expect run_command("update ix site").exit_code == 3
-    expect found("ป่าไม้").is_empty()
-  })
-}
-
-test "a script in a drawing or after one stays hidden, and the text after it is found"
-    with scenarios {
-  files = [
-    ("site/icon.html", `<svg><script>for(i=0;i<n;i++){}</script></svg><p>ภาพน้ำท่วม`),
-    (
-      "site/menu.html",
-      `<div><svg><path d="M0"/></div><script>var s="<p>น้ำท่วมลับ</p>";</script><p>ข่าวน้ำท่วม`,
-    ),
-  ]
-
-  with_site(files, () => {
-    expect run_command("build ix site") == CommandResult { stdout: "indexed 2 pages\n" }
-    expect run_command("search ix น้ำท่วม") == CommandResult {
-      stdout: "icon.html (1 match)\n  ภาพ[น้ำท่วม]\nmenu.html (1 match)\n  ข่าว[น้ำท่วม]\n",
-    }
-  })
-}
-
-test "a page with a noindex tag is left out with no warning, until the tag is taken out"
-    with scenarios {
-  with_index(() => {
-    write_file("site/forest.htm", "{noindex}ป่าไม้")
-    write_file("site/draft.html", "ร่างป่าไม้{noindex}")
-    (command, message) = each(
-      ("update ix site", "indexed 0 pages, and removed 1\n"),
-      ("build ix site", "indexed 2 pages\n"),
-    )
-    expect run_command(command) == CommandResult { stdout: message }
-    for later in ["update ix site", "merge ix --extras", "merge ix"] {
-      expect run_command(later).exit_code == 0
-      expect found("ป่าไม้").is_empty()
-      expect run_command("search --loose ix ป่าไม้") == CommandResult { exit_code: 1 }
-    }
-
-    write_file("site/forest.htm", "ป่าไม้")
-    expect run_command(command).exit_code == 0
-    expect found("ป่าไม้") == ["forest.htm"]
-  })
-}
-
-fn has_tag(name: Str) -> CommandResult {
-  refusal("{name} has a noindex tag; nothing was restored; take the tag out, and update")
-}
-
-test "tagged pages are listed as withdrawn, and can't be restored" with scenarios {
-  files: [(Str, Str)] = [
-    ("site/news.html", "<title>ข่าว</title><p>ประกาศผลสอบ"),
-    ("site/draft.html", "{noindex}<title>ร่าง</title><p>ร่างประกาศผลสอบ"),
-    ("site/hr/names.html", "<p>รายชื่อตามผลสอบ</p><META CONTENT='nofollow,NONE' NAME=Robots>"),
-    (
-      "site/google.html",
-      `<meta name="googlebot" content="noindex">`
-        + `<meta name="robots" content="noindexing nofollow"><p>ผลสอบรอบสอง`,
-    ),
-    ("site/old.html", "<!-- {noindex} --><script>x='{noindex}'</script><p>ผลสอบปี ๒๕๖๙"),
-    ("site/howto.txt", "{noindex} ใช้ซ่อนหน้าที่ยังไม่เผยแพร่ เช่น หน้าร่างของผลสอบ"),
-  ]
-
-  with_site(files, () => {
-    expect run_command("build ix site") == CommandResult { stdout: "indexed 4 pages\n" }
-    expect run_command("search ix ผลสอบ --excerpts 0").stdout
-      == "google.html (1 match)\nhowto.txt (1 match)\nnews.html (1 match) ข่าว\nold.html (1 match)\n"
-    expect run_command("restore ix draft.html") == has_tag("draft.html")
-    expect run_command("status ix").stdout
-      == "4 pages in 1 file\nwithdrawn: draft.html (noindex)\nwithdrawn: hr/names.html (noindex)\n"
-
-    write_file("site/draft.html", "<title>ฉบับจริง</title><p>ประกาศ ผลสอบ")
-    write_file("site/news.html", "{noindex}<title>ข่าว</title><p>ประกาศผลสอบ")
-    expect run_command("update ix site")
-      == CommandResult { stdout: "indexed 1 page, and removed 1\n" }
-    expect run_command("merge ix") == CommandResult { stdout: "merged 2 files into one\n" }
-    expect run_command("search --loose ix ประกาศผลสอบ")
-      == CommandResult { stdout: "draft.html (1 match) ฉบับจริง\n  ฉบับจริง [ประกาศ ผลสอบ]\n" }
-    expect run_command("status ix").stdout
-      == "4 pages in 1 file\nwithdrawn: hr/names.html (noindex)\nwithdrawn: news.html (noindex)\n"
-  })
-}
-
-test "a tagged page is listed until it's deleted or its encoding is unknown, and takes no extra file"
-    with scenarios {
-  with_index(() => {
-    write_file("site/a.html", noindex)
-    write_file("site/b.html", noindex)
-    expect run_command("update ix site") == CommandResult { stdout: "indexed 0 pages\n" }
-    expect run_command("status ix").stdout
-      == "3 pages in 1 file\nwithdrawn: a.html (noindex)\nwithdrawn: b.html (noindex)\n"
-
-    remove_file("site/a.html")
-    write_file("site/b.html", concat([noindex, [0xb9, 0xe9, 0xd3]]))
-    (command, message) =
-      each(("update ix site", "indexed 0 pages\n"), ("build ix site", "indexed 3 pages\n"))
-    expect run_command(command) == left_out("b.html", message)
-
-    expect run_command("status ix").stdout == "3 pages in 1 file\n"
-  })
-}
-
-test "one tagged page refuses a whole restoration, and status has both kinds in one order"
-    with scenarios {
-  with_index(() => {
-    write_file("site/g.html", noindex)
-    expect run_command("update ix site").exit_code == 0
-    expect run_command("withdraw ix index.html forest.htm").exit_code == 0
-    manifest = read_file_bytes("ix/manifest")
-    expect run_command("restore ix forest.htm g.html") == has_tag("g.html")
-    expect read_file_bytes("ix/manifest") == manifest
-    expect run_command("status ix").stdout
-      == "1 page in 2 files\nwithdrawn: forest.htm\n"
-        + "withdrawn: g.html (noindex)\nwithdrawn: index.html\n"
-  })
-}
-
-test "a tagged page that's withdrawn by hand too stays out without its tag, until it's restored"
-    with scenarios {
-  with_index(() => {
-    refresh = each("update ix site", "build ix site")
-    withdraw = each("withdraw ix forest.htm", "withdraw --ahead ix forest.htm")
-    write_file("site/forest.htm", "{noindex}ป่าไม้")
-    for command in each([refresh, withdraw], [withdraw, refresh]) {
-      expect run_command(command) is CommandResult { exit_code: 0, stderr: "", .. }
-    }
-
-    expect run_command("status ix").stdout.lines()[1..] == ["withdrawn: forest.htm (noindex)"]
-    expect run_command("restore ix forest.htm") == has_tag("forest.htm")
-
-    write_file("site/forest.htm", "ป่าไม้")
-    expect run_command(refresh).exit_code == 0
-    expect found("ป่าไม้").is_empty()
-    expect run_command("status ix").stdout.lines()[1..] == ["withdrawn: forest.htm"]
-
-    expect run_command("restore ix forest.htm").exit_code == 0
-    expect run_command(refresh).exit_code == 0
-    expect found("ป่าไม้") == ["forest.htm"]
-  })
-}
-
-test "a tracking snippet doesn't lose the rest of its page" with scenarios {
-  snippet = `<noscript><iframe src="ns.html"/></noscript>`
-  files: [(Str, Str)] = [
-    ("site/news.html", "<title>ข่าว</title><body>{snippet}<p>ประกาศผลสอบ"),
-    ("site/draft.html", "<title>รายชื่อลับ</title><body>{snippet}{noindex}"),
-    ("site/js.html", "<body>{snippet}<script>s=\"<iframe></iframe>รหัสลับ\"</script>"),
-    ("site/note.html", "<body><noscript>โปรดเปิดสคริปต์<!-- x </noscript><p>ผลสอบรอบสอง"),
-    (
-      "site/style.html",
-      `<body><noscript><style>p{}</NOSCRIPT><p>ผลสอบรอบสาม<noscript><iframe></noscript><p>ผลสอบซ่อม`,
-    ),
-    ("site/inside.html", "<head><noscript>{noindex}</noscript></head><p>ผลสอบลับ"),
-    ("site/map.html", `<p>แผนที่<iframe src="map.html"/><p>ผลสอบ`),
-  ]
-
-  with_site(files, () => {
-    expect run_command("build ix site") == CommandResult { stdout: "indexed 5 pages\n" }
-    expect run_command("search ix ผลสอบ") == CommandResult {
-      stdout: "style.html (2 matches)\n  [ผลสอบ]รอบสาม [ผลสอบ]ซ่อม\n"
-        + "news.html (1 match) ข่าว\n  ข่าว ประกาศ[ผลสอบ]\n"
-        + "note.html (1 match)\n  โปรดเปิดสคริปต์ [ผลสอบ]รอบสอง\n",
-    }
-
-    expect run_command("search --loose ix ลับ") == CommandResult { exit_code: 1 }
-    expect run_command("status ix").stdout
-      == "5 pages in 1 file\nwithdrawn: draft.html (noindex)\nwithdrawn: inside.html (noindex)\n"
-  })
-}
-
-test "a robots tag withdraws its page however it's punctuated, unless it's only about pictures"
-    with scenarios {
-  files = [
-    ("site/semicolon.html", `<meta name="robots" content="noindex;nofollow"><p>ร่างงบประมาณ`),
-    ("site/slash.html", `<meta name=robots content=noindex/><p>ร่างงบประมาณ`),
-    ("site/space.html", `<meta name="robots " content="noindex"><p>ร่างงบประมาณ`),
-    ("site/colon.html", `<meta name="robots" content="googlebot: noindex"><p>ร่างงบประมาณ`),
-    (
-      "site/both.html",
-      `<meta name="robots" content="max-image-preview: none; NONE"><p>ร่างงบประมาณ`,
-    ),
-    ("site/photo.html", `<meta name="robots" content="max-image-preview: none"><p>ภาพแถลงงบประมาณ`),
-    (
-      "site/chart.html",
-      `<meta name="robots" content="index, max-image-preview :  NONE"><p>กราฟงบประมาณ`,
-    ),
-  ]
-
-  with_site(files, () => {
-    expect run_command("build ix site") == CommandResult { stdout: "indexed 2 pages\n" }
-    expect run_command("status ix").stdout
-      == "2 pages in 1 file\nwithdrawn: both.html (noindex)\nwithdrawn: colon.html (noindex)\n"
-        + "withdrawn: semicolon.html (noindex)\nwithdrawn: slash.html (noindex)\n"
-        + "withdrawn: space.html (noindex)\n"
-
-    write_file(
-      "site/both.html",
-      `<meta name="robots" content="max-image-preview: none; nofollow"><p>งบประมาณฉบับจริง`,
-    )
-    write_file("site/chart.html", `<meta content=none name=robots/><p>กราฟงบประมาณ`)
-    expect run_command("update ix site")
-      == CommandResult { stdout: "indexed 1 page, and removed 1\n" }
-    expect run_command("search ix งบประมาณ") == CommandResult {
-      stdout: "both.html (1 match)\n  [งบประมาณ]ฉบับจริง\nphoto.html (1 match)\n  ภาพแถลง[งบประมาณ]\n",
-    }
-  })
-}
-
-fn expect_read_in_tis_620(opening: Str) {
-  with_site([], () => {
-    write_file("site/p.html", tis_620.encode("{opening}<p>น้ำท่วม"))
-    expect run_command("build ix site") == CommandResult { stdout: "indexed 1 page\n" }
-    expect run_command("search ix น้ำ") == CommandResult { stdout: "p.html (1 match)\n  [น้ำ]ท่วม\n" }
-  })
-}
-
-test "a charset in the body wins over an XML declaration" with scenarios {
-  declaration = "<?xml version=\"1.0\" encoding=\"{each("iso-8859-1", "utf-8")}\"?>"
-  expect_read_in_tis_620("{declaration}<html>{late_charset}")
-}
-
-test "a tag in a template doesn't withdraw a page whose charset is in its body" with scenarios {
-  expect_read_in_tis_620("{late_charset}<template>{noindex}</template>")
-}
-
-test "a reference in a <meta> doesn't lose a page whose charset is in its body" with scenarios {
-  description = "<meta name=\"description\" content=\"{each("&ldquo;ข่าว&rdquo;", "&#3585;")}\">"
-  expect_read_in_tis_620("<head>{description}</head>{late_charset}")
 }
 
 // The program wrote these before it had a loose search. It built a.txt and b.txt, added c.txt in

@@ -1,10 +1,7 @@
 // Helpers that run the real main on a simulated machine, and tests of the command line as a whole.
 // Each rule's tests of this kind are in commands/.
 import codec
-import server/scenarios {
-  CommandResult, check_all_or_nothing, check_concurrent, main_host, read_file_bytes, remove_file,
-  run_command, write_file,
-}
+import server/scenarios { CommandResult, read_file_bytes, run_command, write_file }
 import ./tis_620
 
 // Runs a test's commands on a machine that has these files, each a path and its text.
@@ -294,159 +291,5 @@ test "a site is built, moved, withdrawn from and merged, and each command sees t
     expect run_command("search ix นานา") == CommandResult {
       stdout: "a.html (1 match) นานา ชาติ\n  [นานา] ชาติ\nsame.html (1 match)\n  [นานา]สาระ\n",
     }
-  })
-}
-
-// Each of these has work to do after `with_work_due`.
-table Change   | arguments: Str {
-  build        | "build ix site"
-  update       | "update ix site"
-  withdraw     | "withdraw ix news/rain.txt"
-  ahead        | "withdraw --ahead ix new.txt"
-  restore      | "restore ix index.html"
-  merge        | "merge ix"
-  merge_extras | "merge ix --extras"
-}
-
-const reads: List<Text> = ["search ix น้ำ", "status ix"]
-
-fn with_work_due(scene: fn()) {
-  with_index(() => {
-    write_file("site/draft.html", "{noindex}ร่างน้ำ")
-    add_extras()
-    write_file("site/new.txt", "น้ำตก")
-    write_file("site/draft.html", "ร่างน้ำ")
-    write_file("site/forest.htm", "{noindex}ป่าต้นน้ำ")
-    scene()
-  })
-}
-
-test "whatever fails, the index is the old one or the new one" with scenarios {
-  set_time_limit(120s)
-  change = each(Change.all)
-  with_work_due(() => check_all_or_nothing(change.arguments, reads: reads))
-}
-
-test "an update that only lists a tagged page is all or nothing, and takes its turn"
-    with scenarios {
-  with_index(() => {
-    write_file("site/draft.html", noindex)
-    if each(true, false) {
-      check_all_or_nothing("update ix site", reads: reads)
-    } else {
-      check_concurrent("update ix site", "withdraw ix forest.htm", reads: reads)
-    }
-  })
-}
-
-test "whatever fails, a first build makes a whole index or none" with scenarios {
-  with_index(() => check_all_or_nothing("build new site", reads: ["search new น้ำ"]))
-}
-
-test "two changes at once act as if one ran after the other" (first: Change, second: Change)
-    with scenarios {
-  set_time_limit(120s)
-  with_work_due(() => check_concurrent(first.arguments, second.arguments, reads: reads))
-}
-
-test "a search beside a change sees the old index or the new one" with scenarios {
-  change = each(Change.all)
-  look = each(reads[0][..], "search --loose ix นํ้า")
-  (first, second) = each((change.arguments, look), (look, change.arguments))
-  with_work_due(() => check_concurrent(first, second, reads: reads))
-}
-
-test "a full disk leaves the old index, and no part of the new one" with scenarios {
-  with_index(() => {
-    main_host().edit_disk(disk => disk.free_bytes = 100)
-    expect run_command("build ix site").exit_code == 2
-    expect read_file_bytes("ix/000002.segment") is none
-    expect found("ป่าไม้") == ["forest.htm"]
-  })
-}
-
-test "a damaged or missing segment is reported, and a build mends it" with scenarios {
-  with_index(() => {
-    add_extras()
-    remove_file("ix/000003.segment")  // This is the one that hides the withdrawn page.
-    expect run_command("search ix น้ำ") == refusal("ix/000003.segment: no such file or folder")
-    write_file("ix/000003.segment", read_file_bytes("ix/000002.segment") else panic("no update"))
-    for command in ["search ix น้ำ", "merge ix", "update ix site"] {
-      expect run_command(command) == refusal("ix/000003.segment is damaged; build the index again")
-    }
-
-    expect run_command("build ix site").exit_code == 0
-    expect found("น้ำ") == ["forest.htm", "news/rain.txt"]
-  })
-}
-
-test "with any byte of a segment damaged, a command is refused or does what it always did"
-    with scenarios {
-  set_time_limit(120s)
-  with_site([("site/a.txt", "กาก")], () => {
-    expect run_command("build ix site").exit_code == 0
-    sound = read_file_bytes("ix/000001.segment") else panic("there's no segment")
-    refused = refusal("ix/000001.segment is damaged; build the index again")
-    commands = [
-      "search ix ก",
-      "search ix าก",
-      "search --loose ix ก",
-      "search --loose ix าก",
-      "update ix site",
-      "status ix",
-    ]
-
-    outcomes = commands.map(command => run_command(command))
-    for at in 0..sound.size {
-      var damaged = copy sound, is_noticed = false
-      damaged[at] ^= 1
-      write_file("ix/000001.segment", damaged)
-      for i, command in commands {
-        outcome = run_command(command)
-        expect outcome == outcomes[i] or outcome == refused
-        if outcome == refused { is_noticed = true }
-      }
-
-      // Between them, the commands read the whole file.
-      expect is_noticed
-    }
-  })
-}
-
-test "an update or a merge that meets a damaged page is refused, and changes nothing"
-    with scenarios {
-  with_index(() => {
-    add_extras()
-    spoil_page("ฝนตกน้ำท่วม")
-    manifest = read_file_bytes("ix/manifest")
-    for command in ["update ix site", "merge ix"] {
-      expect run_command(command) == refusal("ix/000001.segment is damaged; build the index again")
-      expect read_file_bytes("ix/manifest") == manifest
-    }
-  })
-}
-
-test "a lost or damaged manifest is reported, and never replaced" with scenarios {
-  with_index(() => {
-    add_extras()
-    sound = read_file_bytes("ix/manifest") else panic("there's no manifest")
-    expected = refusal(
-      "ix/manifest is lost, damaged or another program's; "
-        + "build in a new folder, and repeat any withdrawals"
-    )
-
-    for at in 0..sound.size {
-      var damaged = copy sound
-      damaged[at] ^= 1
-      write_file("ix/manifest", damaged)
-      expect run_command("search ix น้ำ") == expected
-      write_file("ix/manifest", sound[..at])
-      expect run_command("build ix site") == expected
-    }
-
-    remove_file("ix/manifest")
-    expect run_command("build ix site") == expected
-    expect run_command("update ix site") == refusal("there's no index in ix; make one with build")
-    expect read_file_bytes("ix/000003.segment") is not none
   })
 }

@@ -5,6 +5,7 @@ import ./folder
 import ./loose
 import ./model { Key, Letter, spell, type_out }
 import ./search
+import ./tis_620
 
 with Fs, Disk, FileInfo, FileControl = FakeDisk.new()
 
@@ -210,7 +211,7 @@ test "a withdrawn page's file that can't be read fails nothing, and gives no war
   _ = build("ix", "site")
   _ = withdraw("ix", Set.of(["closed.html", "unknown.html"]))
   file_details.chmod("site/closed.html", 0)
-  io.save("site/unknown.html", [0xb9, 0xe9, 0xd3])
+  io.save("site/unknown.html", tis_620.encode("น้ำ"))
   expect update("ix", "site") == Summary {}
   expect build("ix", "site") == Summary {}
 }

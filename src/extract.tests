@@ -1,5 +1,7 @@
 import ./tis_620
 
+const water = tis_620.encode("น้ำ")
+
 fn page(contents: [u8], format: Format) -> Page {
   :page(found) = reading_of(contents, format) else panic("that gave no page")
   found
@@ -54,7 +56,7 @@ test "a script after a drawing that's left open isn't text" {
 
 test "a script after a drawing that's left open doesn't name the page's charset" {
   opening = `<body><div><svg></div><script>s="<meta charset=utf-8>"</script><meta charset=tis-620>`
-  expect page(concat([opening, [0xb9, 0xe9, 0xd3]]), :html).text == "น้ำ"
+  expect page(concat([opening, water]), :html).text == "น้ำ"
 }
 
 type Unseen = script | style | iframe | noembed | noframes
@@ -391,7 +393,6 @@ test "only a real <noscript> that has an end tag ends what's in it" {
 }
 
 test "a noindex tag is found in any encoding that can be read" {
-  water: List<u8> = [0xb9, 0xe9, 0xd3]
   expect reading_of(concat([noindex, water, "<meta charset=tis-620>"]), :html) == :tagged
   expect reading_of(utf16([0xfeff] + noindex.bytes.map(c => u16(c)), :big), :html) == :tagged
   expect reading_of(concat([noindex, water]), :html) == :unknown_encoding
@@ -414,7 +415,6 @@ test "tidy text stays as it is, and is safe to print" (source: Text) {
 }
 
 test "a page may be in TIS-620 if it says so" {
-  water: List<u8> = [0xb9, 0xe9, 0xd3]
   label = each(
     "<meta charset=tis-620>",
     `<meta http-equiv="Content-Type" content="text/html; charset=windows-874">`,
@@ -426,8 +426,7 @@ test "a page may be in TIS-620 if it says so" {
 }
 
 test "a page's charset may be named in its body" {
-  expect page(concat(["<html><body><meta charset=tis-620>", [0xb9, 0xe9, 0xd3]]), :html).text
-    == "น้ำ"
+  expect page(concat(["<html><body><meta charset=tis-620>", water]), :html).text == "น้ำ"
 }
 
 // What may come before the tag that names a page's charset. None of it names one.
@@ -441,7 +440,6 @@ table Opening | source: Str {
 }
 
 test "a page is read in the charset that it names, wherever it names it" (openings: List<Opening>) {
-  water: List<u8> = [0xb9, 0xe9, 0xd3]
   opening = openings.flat_map(part => {
     concat([part.source, if part is :long { concat([water.repeat(400), `">`]) } else { [] }])
   })

@@ -5,7 +5,7 @@ import ../tis_620
 
 test "a page in an unknown encoding is reported, and the rest are indexed" with scenarios {
   with_index(() => {
-    write_file("site/old.txt", [0xb9, 0xe9, 0xd3])
+    write_file("site/old.txt", tis_620.encode("น้ำ"))
     expect run_command("build ix site") == left_out("old.txt", "indexed 3 pages\n")
   })
 }
@@ -20,7 +20,7 @@ test "Thai in UTF-16 with no byte order mark is reported too" with scenarios {
 
 test "the old copy of a page whose encoding is now unknown isn't searched" with scenarios {
   with_index(() => {
-    write_file("site/forest.htm", [0xb9, 0xe9, 0xd3])
+    write_file("site/forest.htm", tis_620.encode("น้ำ"))
     expect run_command("update ix site").exit_code == 3
     expect found("ป่าไม้").is_empty()
   })

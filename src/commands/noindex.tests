@@ -1,6 +1,7 @@
 // Pages that keep themselves out with a noindex tag.
 import server/scenarios { CommandResult, read_file_bytes, remove_file, run_command, write_file }
 import ../main { found, left_out, noindex, refusal, with_index, with_site }
+import ../tis_620
 
 test "a page with a noindex tag is left out with no warning, until the tag is taken out"
     with scenarios {
@@ -110,7 +111,7 @@ test "a tagged page is listed until it's deleted or its encoding is unknown, and
       == "3 pages in 1 file\nwithdrawn: a.html (noindex)\nwithdrawn: b.html (noindex)\n"
 
     remove_file("site/a.html")
-    write_file("site/b.html", concat([noindex, [0xb9, 0xe9, 0xd3]]))
+    write_file("site/b.html", tis_620.encode("{noindex}น้ำ"))
     (command, message) =
       each(("update ix site", "indexed 0 pages\n"), ("build ix site", "indexed 3 pages\n"))
     expect run_command(command) == left_out("b.html", message)

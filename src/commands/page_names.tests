@@ -3,11 +3,12 @@ import shlex
 import system
 import server/scenarios { CommandResult, run_command, write_file }
 import ../main { found, with_index }
+import ../tis_620
 
 test "a page whose file is named in TIS-620 can be withdrawn as a search prints it" with scenarios {
   with_index(() => {
-    write_file("site/{system.decode_file_name([0xb9, 0xe9, 0xd3])}.txt", "ลับหนึ่ง")
-    write_file("site/{system.decode_file_name([0xbb, 0xe8, 0xd2])}.txt", "ลับสอง")
+    write_file("site/{system.decode_file_name(tis_620.encode("น้ำ"))}.txt", "ลับหนึ่ง")
+    write_file("site/{system.decode_file_name(tis_620.encode("ป่า"))}.txt", "ลับสอง")
     expect run_command("update ix site").stdout == "indexed 2 pages\n"
     expect run_command("withdraw ix '{found("ลับหนึ่ง")[0]}'")
       == CommandResult { stdout: "withdrew 1 page\n" }

@@ -1,6 +1,7 @@
 // Withdrawing pages by hand, ahead of time or not, and restoring them.
 import server/scenarios { CommandResult, read_file, read_file_bytes, run_command, write_file }
 import ../main { flood_in_utf16, found, left_out, refusal, with_index, with_site }
+import ../tis_620
 
 test "a withdrawn page stays gone, though its file is on the site" with scenarios {
   with_index(() => {
@@ -60,7 +61,7 @@ test "a page that's withdrawn ahead of time isn't found until it's restored" wit
         + "withdrawn: index.html\nwithdrawn: old.TXT\nwithdrawn: plan.html\n"
 
     write_file("site/plan.html", "แผนลับ")
-    write_file("site/old.TXT", [0xb9, 0xe9, 0xd3])
+    write_file("site/old.TXT", tis_620.encode("น้ำ"))
     for command in ["merge ix --extras", "merge ix", "update ix site", "build ix site"] {
       expect run_command(command) is CommandResult { exit_code: 0, stderr: "", .. }
       expect found("ลับ").is_empty() and found("ป่าไม้").is_empty()

@@ -3,15 +3,9 @@ import system { FakeDisk }
 import ./chunks
 import ./loose { Spelling }
 import ./model { Letter, spell }
-import ./segment as segments
+import ./segment { segment_of }
 
 with Fs, Disk, FileInfo, FileControl = FakeDisk.new()
-
-fn segment_of(texts: [Text], spelling: Spelling = :exact) -> Segment {
-  var writer = segments.Writer.create("segment")
-  for i, text in texts { writer.add_page("{i}", segments.Page { title: "", text }) }
-  Segment.open("segment", writer.finish(), spelling: spelling)
-}
 
 fn scan_pages(texts: [Text], phrase: Str) -> List<Size> {
   var found = List<Size>(), start = 0

@@ -1,13 +1,11 @@
 import system { FakeDisk }
 import ./model { Key, Letter, spell, type_out }
-import ./segment as segments { Page }
+import ./segment as segments
 
 with Fs, Disk, FileInfo, FileControl = FakeDisk.new()
 
 fn index_of(text: Str, spelling: loose.Spelling = :exact) -> Index {
-  var writer = segments.Writer.create("segment")
-  writer.add_page("page", Page { title: "", text })
-  Index.of([Segment.open("segment", writer.finish(), spelling: spelling)])
+  Index.of([segments.segment_of([copy text], spelling)])
 }
 
 // Checks the excerpts that a search prints for the index's one page, and returns how many there

@@ -3,6 +3,7 @@ import system { FakeDisk }
 
 with Fs, Disk, FileInfo, FileControl = FakeDisk.new()
 
+// Writes a file named "segment" that has a page for each text, and returns its root.
 fn write(texts: [Text]) -> Chunk {
   var writer = Writer.create("segment")
   for i, text in texts {
@@ -12,13 +13,17 @@ fn write(texts: [Text]) -> Chunk {
   writer.finish()
 }
 
+pub fn segment_of(texts: [Text], spelling: Spelling = :exact) -> Segment {
+  Segment.open("segment", write(texts), spelling: spelling)
+}
+
 fn Segment.positions(self, pair: Str) -> List<Size> {
   list = @find_list(pair) else return []
   @read_blocks(@read_skips(list))
 }
 
 test "pages and lists read back" {
-  segment = Segment.open("segment", write(["น้ำตาลน้ำตา", "", "ตา"]))
+  segment = segment_of(["น้ำตาลน้ำตา", "", "ตา"])
   expect segment.pages.map(page => page.start) == [0, 7, 7]
   expect segment.pages[2].name == "page 2"
   expect segment.read_page(2) == Page { title: "title 2", text: "ตา" }
@@ -30,7 +35,7 @@ test "pages and lists read back" {
 }
 
 test "the loose lists have the rewritten text's positions, and lead to the pages as typed" {
-  segment = Segment.open("segment", write(["นํ้า เเดง", "", "แ ดง"]), spelling: :loose)
+  segment = segment_of(["นํ้า เเดง", "", "แ ดง"], :loose)
   expect segment.pages.map(page => page.start) == [0, 4, 4]
   expect segment.pages[2].name == "page 2"
   expect segment.read_page(0) == Page { title: "title 0", text: "นํ้า เเดง" }
@@ -42,7 +47,7 @@ test "the loose lists have the rewritten text's positions, and lead to the pages
 test "a group's lists are found across sections, and without those of a longer group" {
   others = List.filled_by(200, i => "{Char.of(u32(0x4e00 + i)) else panic("it's a character")}")
   text = others.map(other => "ก{other}ก่{other}").join("") + "กaก"
-  segment = Segment.open("segment", write([text]))
+  segment = segment_of([text])
   expect segment.sections.size > 8
   expect segment.lists_starting("ก").size == 202
   expect segment.lists_starting("ก่").size == 200
@@ -93,7 +98,7 @@ test "a lookup reads only the part of the dictionary that could have its pairs" 
   // The pairs of each of these groups fill two sections, and come before all the others.
   others = List.filled_by(128, i => "{Char.of(u32(0x4e00 + i)) else panic("it's a character")}")
   text = others.map(other => "ก{other}ค{other}ง{other}").join("")
-  segment = Segment.open("segment", write([text]))
+  segment = segment_of([text])
   expect segment.sections.size == 12
 
   // A section's first pair doesn't show where the one before it ends, so that one is read too.

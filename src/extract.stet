@@ -1,29 +1,18 @@
 // Turns a file of the site into the text that a reader sees, which is what's searched.
 import html
-import unicode
 import extra/mime
 import html/appearance
 import ./charsets
 import ./elements
+import ./formats { Format }
 import ./segment { Page }
-
-pub type Format = html | plain
+import ./tidying { tidy }
 
 // What a file gives the index: a page, or the reason why it has none.
 pub type Reading =
   | page(Page)
   | tagged            // It has a noindex tag, which asks for it to be kept out of searches.
   | unknown_encoding  // It isn't UTF-8, or valid in another encoding that it names.
-
-// Returns none if a file of this name isn't a page.
-pub fn format_of(name: Str) -> Format? {
-  (_, extension) = name.cut_last('.')
-  match (try extension).lower_ascii() {
-    "html" | "htm" => :html
-    "txt" => :plain
-    else => none
-  }
-}
 
 pub fn reading_of(contents: [u8], format: Format) -> Reading {
   source = decode(contents, format) else return :unknown_encoding
@@ -98,31 +87,4 @@ fn forbids_indexing(content: Str) -> Bool {
 
 fn separates_words(element: Str) -> Bool {
   element == "title" or appearance.separates_words(element)
-}
-
-// Makes each run of spaces and control characters one space, and drops those at either end. It also
-// drops invisible characters, such as the zero-width spaces that mark where Thai lines may break.
-pub fn tidy(source: Str) -> Text {
-  var text = "", is_space_due = false
-  for c in source.chars {
-    match treatment(c) {
-      :keep => {
-        if is_space_due { text.push(' ') }
-        is_space_due = false
-        text.push_char(c)
-      }
-      :space => is_space_due = not text.is_empty()
-      :drop => {}
-    }
-  }
-
-  text
-}
-
-type Treatment = keep | space | drop
-
-fn treatment(c: Char) -> Treatment {
-  if c is '\u{0e00}'..='\u{0e7f}' | '!'..='~' { return :keep }
-  if unicode.is_default_ignorable(c) { return :drop }
-  if c.is_space() or c.is_unsafe_to_print() { :space } else { :keep }
 }

@@ -9,13 +9,6 @@ fn page(contents: [u8], format: Format) -> Page {
 
 fn text_of(source: Str) -> Text { page(source.bytes, :html).text }
 
-test "pages are known by their extensions" {
-  expect format_of("ข่าว/index.HTML") == :html
-  expect format_of("a.htm") == :html
-  expect format_of("a.txt") == :plain
-  expect format_of(each("a.pdf", "html", "a.html/b", "a.html.bak")) is none
-}
-
 test "the title is kept, and is searched too" {
   expect page("<title> ข่าว &amp;\n ประกาศ </title>วันนี้".bytes, :html)
     == Page { title: "ข่าว & ประกาศ", text: "ข่าว & ประกาศ วันนี้" }
@@ -401,17 +394,6 @@ test "a noindex tag is found in any encoding that can be read" {
 test "a plain file has no markup" {
   expect page("\u{feff}<b>ก</b>\r\n&amp;\n".bytes, :plain)
     == Page { title: "", text: "<b>ก</b> &amp;" }
-}
-
-test "spaces are collapsed, and invisible characters are dropped" {
-  expect tidy(" \tกรม\u{200b}ป่า\u{ad}ไม้\u{a0} \u{200b} ๒\u{1b}x\n") == "กรมป่าไม้ ๒ x"
-  expect tidy("\u{200b} ") == ""
-}
-
-test "tidy text stays as it is, and is safe to print" (source: Text) {
-  text = tidy(source)
-  expect tidy(text) == text
-  for c in text.chars { expect not c.is_unsafe_to_print() }
 }
 
 test "a page may be in TIS-620 if it says so" {

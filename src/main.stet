@@ -5,13 +5,13 @@ import printf
 import system
 import ./chunks
 import ./edits
-import ./extract
 import ./folder
 import ./loose { Spelling }
 import ./page_names { from_typed, printed }
 import ./phrase as phrases
 import ./search
 import ./segment { Segment }
+import ./tidying { tidy }
 
 const exit_no_match: u8 = 1
 const exit_failed: u8 = 2
@@ -149,11 +149,11 @@ fn run_status(index_folder: Path) -> u8 {
 }
 
 fn read_phrase(typed: Str, spelling: Spelling) -> Text {
-  claim if succeeds { result == loose.spelled(extract.tidy(typed), spelling) }
+  claim if succeeds { result == loose.spelled(tidy(typed), spelling) }
 
   // A terminal that's set to TIS-620 sends bytes that tidying would take for spaces.
   if system.raw_name_bytes(typed).utf8() is none { fail BadPhrase.not_utf8 }
-  phrase = extract.tidy(typed)
+  phrase = tidy(typed)
   if phrase.is_empty() { fail BadPhrase.empty }
   if spelling is :loose { loose.rewrite(phrase).text } else { phrase }
 }
@@ -169,7 +169,7 @@ fn run_search(index_folder: Path, typed: Str, options: SearchOptions) -> u8 {
   // The phrase and every file are in the spelling that was asked for.
   claim before search.find_pages(index, phrase) {
     asked = if options.loose { Spelling.loose } else { Spelling.exact }
-    phrase == loose.spelled(extract.tidy(typed), asked)
+    phrase == loose.spelled(tidy(typed), asked)
       and every segment in index.segments { segment.spelling == asked }
   }
 

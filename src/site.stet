@@ -1,21 +1,22 @@
 // The folder of plain files that's being indexed.
 import io
 import ./extract { Reading }
+import ./formats { Format, format_of }
 
 // `name` is the path below the site's folder, such as news/2570.html.
-pub data PageFile { name: Text, path: Path, format: extract.Format }
+pub data PageFile { name: Text, path: Path, format: Format }
 
 // Lists the pages by name. Links and names that start with a dot are passed over.
 pub fn list_pages(site: Path) -> List<PageFile> {
   io.walk(site, name => not is_hidden(name)).filter_map(entry => {
     if entry.stat.kind != :file or is_hidden(entry.name) { return none }
-    PageFile { name: entry.name, path: entry.path, format: try extract.format_of(entry.name) }
+    PageFile { name: entry.name, path: entry.path, format: try format_of(entry.name) }
   })
 }
 
 // Whether a site could have a page of this name.
 pub fn is_page_name(name: Str) -> Bool {
-  not name.split('/').has("") and not is_hidden(name) and extract.format_of(name) is not none
+  not name.split('/').has("") and not is_hidden(name) and format_of(name) is not none
 }
 
 fn is_hidden(name: Str) -> Bool { name.starts_with(".") or name.contains("/.") }

@@ -1,10 +1,10 @@
 // Turns a file of the site into the text that a reader sees, which is what's searched.
-import html
 import extra/mime
 import html/appearance
 import ./charsets
 import ./elements
 import ./formats { Format }
+import ./robots
 import ./segment { Page }
 import ./tidying { tidy }
 
@@ -43,7 +43,7 @@ fn read_html(source: Str) -> Reading {
   var title = "", text = "", is_in_title = false, is_tagged = false
   elements.each_token(source, (token, is_shown) => match token {
     :start(tag) => {
-      if is_shown and is_noindex(tag) { is_tagged = true }
+      if is_shown and robots.is_noindex(tag) { is_tagged = true }
       is_in_title = tag.name == "title" and not tag.foreign and title.is_empty()
       if is_shown and separates_words(tag.name) { text.push(' ') }
     }
@@ -59,30 +59,6 @@ fn read_html(source: Str) -> Reading {
   })
 
   if is_tagged { :tagged } else { :page(Page { title: tidy(title), text: tidy(text) }) }
-}
-
-fn is_noindex(tag: html.Tag) -> Bool {
-  tag.name == "meta"
-    and tag.get("name") is some(name)
-    and is_robots(name)
-    and tag.get("content") is some(content)
-    and forbids_indexing(content)
-}
-
-const name_padding = ascii_set(" /")
-const content_gaps = ascii_set(" /,;")
-
-fn is_robots(name: Str) -> Bool {
-  lower = name.lower_ascii()
-  (before, some(after)) = lower.cut_text("robots") else return false
-  tidy(before + after).trim_chars(name_padding).is_empty()
-}
-
-fn forbids_indexing(content: Str) -> Bool {
-  // After a colon, none is a setting's value, as in "max-image-preview: none", so it joins that
-  // word.
-  words = tidy(content).lower_ascii().replace(": none", ":none")
-  words.split_in(content_gaps).any(word => word is "noindex" | "none")
 }
 
 fn separates_words(element: Str) -> Bool {

@@ -1,8 +1,8 @@
-// Reads an HTML page that isn't UTF-8, in the charset that it names. A browser heeds a <meta>
-// anywhere, but the library looks only before the body, so the tag is found here.
+// Chooses a file's encoding, and decodes it. An encoding is never guessed.
 import html
 import extra/mime
 import ./elements
+import ./formats { Format }
 
 // The byte order marks, and how an XML declaration starts in UTF-16.
 const signatures: List<List<u8>> = [
@@ -15,22 +15,41 @@ const signatures: List<List<u8>> = [
 
 const name_edges = ascii_set(" \t\n=\"';/")
 
-// A signature decides, or else the first <meta> that names a known charset, or else an XML
-// declaration. Fails if there's none of those, or if the page isn't valid in that charset.
-pub fn decode_html(contents: [u8]) -> Text {
-  if signatures.any(signature => contents.starts_with(signature)) { return decode(contents) }
-  if first_label(contents) is some(label) { return decode(contents, label) }
+// The first of these steps that applies decides. Returns none if the file names no encoding, or
+// isn't valid in the one that it names.
+pub fn decode(contents: [u8], format: Format) -> Text? {
+  if looks_like_thai_utf16(contents) { return none }
 
-  // The library may yet find a tag that an open <title> has swallowed, as a browser would.
-  decode(contents) catch _ {
-    // Or it may have stopped at charset=unknown. With <body> in front, it sees no tag.
-    decode(contents, "{declaration(contents)}<body>")
+  // Valid UTF-8 wins over a page's own label, which often stays TIS-620 after it has been
+  // converted.
+  if contents.utf8() is some(text) { return text }
+
+  // A plain file can only name its encoding by a byte order mark.
+  if format is :plain {
+    return mime.decode_web_page_strict(contents, "text/plain") catch _ { return none }
   }
+
+  if signatures.any(signature => contents.starts_with(signature)) { return html_source(contents) }
+
+  // A browser heeds a <meta> anywhere, but the library looks only before the body.
+  if first_label(contents) is some(label) { return html_source(contents, label) }
+
+  // The library may yet find a tag that an open <title> has swallowed, as a browser would, or else
+  // an XML declaration.
+  if html_source(contents) is some(source) { return source }
+
+  // Or it may have stopped at charset=unknown. With <body> in front, it sees only the declaration.
+  html_source(contents, "{declaration(contents)}<body>")
 }
 
-// `label` is markup that the library is shown ahead of the page. It isn't part of the result.
-fn decode(contents: [u8], label: Str = "") -> Text {
-  mime.decode_web_page_strict(concat([label, contents]), "text/html").trim_prefix(label)
+// In UTF-16, a Thai character is 0x0E and another byte below 0x80, which would pass for UTF-8.
+fn looks_like_thai_utf16(contents: [u8]) -> Bool { contents.is_ascii() and contents.has(0x0e) }
+
+// Has the library read a page, with the markup `label` ahead of it. That isn't part of the result.
+fn html_source(contents: [u8], label: Str = "") -> Text? {
+  labeled = concat([label, contents])
+  source = mime.decode_web_page_strict(labeled, "text/html") catch _ { return none }
+  copy source.trim_prefix(label)
 }
 
 // Ends the search for a label.
@@ -65,7 +84,10 @@ fn names_known_charset(label: Str) -> Bool {
   if name.contains("unknown") or name == "8bit" { return false }
 
   // Any other failure means that it knows the charset, which lacks this byte.
-  _ = decode([0xff], label) catch e { return e is not mime.DecodeError(:no_charset) }
+  _ = mime.decode_web_page_strict(concat([label, [0xff]]), "text/html") catch e {
+    return e is not mime.DecodeError(:no_charset)
+  }
+
   true
 }
 

@@ -1,5 +1,4 @@
 // Turns a file of the site into the text that a reader sees, which is what's searched.
-import extra/mime
 import html/appearance
 import ./charsets
 import ./elements
@@ -15,27 +14,10 @@ pub type Reading =
   | unknown_encoding  // It isn't UTF-8, or valid in another encoding that it names.
 
 pub fn reading_of(contents: [u8], format: Format) -> Reading {
-  source = decode(contents, format) else return :unknown_encoding
+  source = charsets.decode(contents, format) else return :unknown_encoding
   match format {
     :html => read_html(source)
     :plain => :page(Page { title: "", text: tidy(source) })
-  }
-}
-
-// Valid UTF-8 wins over a page's own label, which often stays TIS-620 after it has been converted.
-fn decode(contents: [u8], format: Format) -> Text? {
-  if looks_like_thai_utf16(contents) { return none }
-  if contents.utf8() is some(text) { return text }
-  decode_as_labeled(contents, format) catch _ { return none }
-}
-
-// In UTF-16, a Thai character is 0x0E and another byte below 0x80, which would pass for UTF-8.
-fn looks_like_thai_utf16(contents: [u8]) -> Bool { contents.is_ascii() and contents.has(0x0e) }
-
-fn decode_as_labeled(contents: [u8], format: Format) -> Text {
-  match format {
-    :html => charsets.decode_html(contents)
-    :plain => mime.decode_web_page_strict(contents, "text/plain")
   }
 }
 

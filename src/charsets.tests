@@ -21,21 +21,31 @@ test "a page's charset may be named in its body" {
   expect page(concat(["<html><body><meta charset=tis-620>", water]), :html).text == "น้ำ"
 }
 
-// What may come before the tag that names a page's charset. None of it names one.
-table Opening | source: Str {
-  head        | "<html><head>"
-  body        | "<body>"
-  paragraph   | "<p>"
-  other_meta  | "<meta name=keywords content=a>"
-  comment     | "<!-- <meta charset=utf-8> -->"
-  long        | `<a title="`
+const long_tag = "<a title=\"{"น้ำ".repeat(400)}\">"
+
+// What may come before the tag that names a page's charset. None of it names a known one. What's
+// blank gives the page no text and no noindex tag.
+table Filler  | is_blank: Bool | source: Str {
+  head        | true           | "<html><head>"
+  body        | true           | "<body>"
+  paragraph   | true           | "<p>"
+  long        | true           | long_tag
+  title       | false          | "<title>ข่าว &ndash; ๒๕๗๐</title>"
+  keywords    | true           | "<meta name=keywords content=a>"
+  description | true           | `<meta name="description" content="&ldquo;ข่าว&rdquo; &#3585; charset=utf-8">`
+  tagged      | false          | `<meta name="robots" content="ข่าว&nbsp;noindex">`
+  untagged    | true           | `<meta name="robots" content="noindexภ &#3616;none">`
+  template    | true           | "<template><meta name=robots content=noindex></template>"
+  comment     | true           | "<!-- <meta charset=utf-8> -->"
+  script      | true           | "<noscript><style></noscript><script>'</style><meta charset=utf-8>'</script>"
+  misspelled  | true           | "<meta charset=tis-602><meta charset=latin1ก>"
+  unknown     | true           | "<meta charset=unknown><meta http-equiv=content-type content='charset=X-Unknown'>"
 }
 
-test "a page is read in the charset that it names, wherever it names it" (openings: List<Opening>) {
-  opening = openings.flat_map(part => {
-    concat([part.source, if part is :long { concat([water.repeat(400), `">`]) } else { [] }])
-  })
+type Blank = Filler where it.is_blank
 
+test "a page is read in the charset that it names, wherever it names it" (fillers: List<Blank>) {
+  opening = tis_620.encode(fillers.map(filler => filler.source).join(""))
   label = each(
     "<meta charset=tis-620>",
     `<META HTTP-EQUIV="Content-Type" CONTENT="text/html; charset=windows-874">`,
@@ -63,21 +73,6 @@ table ThaiLabel | source: Str {
   tagged        | "<meta charset=tis-620 name=robots content=noindex>"
   template      | "<template><meta charset=tis-620 name=robots content=noindex></template>"
   noscript      | "<noscript><meta charset=tis-620><iframe></noscript>"
-}
-
-// None of these names a known charset.
-table Filler  | source: Str {
-  head        | "<html><head>"
-  body        | "<body>"
-  title       | "<title>ข่าว &ndash; ๒๕๗๐</title>"
-  description | `<meta name="description" content="&ldquo;ข่าว&rdquo; &#3585; charset=utf-8">`
-  tagged      | `<meta name="robots" content="ข่าว&nbsp;noindex">`
-  untagged    | `<meta name="robots" content="noindexภ &#3616;none">`
-  template    | "<template><meta name=robots content=noindex></template>"
-  comment     | "<!-- <meta charset=utf-8> -->"
-  script      | "<noscript><style></noscript><script>'</style><meta charset=utf-8>'</script>"
-  misspelled  | "<meta charset=tis-602><meta charset=latin1ก>"
-  unknown     | "<meta charset=unknown><meta http-equiv=content-type content='charset=X-Unknown'>"
 }
 
 type Stretch = filler(Filler) | part(Part)

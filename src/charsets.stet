@@ -1,8 +1,8 @@
 // Chooses a file's encoding, and decodes it. An encoding is never guessed.
 import html
 import extra/mime
-import ./elements
 import ./formats { Format }
+import ./tokens
 
 // The byte order marks, and how an XML declaration starts in UTF-16.
 const signatures: List<List<u8>> = [
@@ -56,7 +56,7 @@ fn html_source(contents: [u8], label: Str = "") -> Text? {
 data Found { label: Text }
 
 fn first_label(contents: [u8]) -> Text? {
-  elements.each_token(Text.from_latin1(contents), (token, _) => {
+  tokens.each_token(Text.from_latin1(contents), (token, _) => {
     if token is :start(tag) and label_of(tag) is some(label) { fail Found { label } }
   }) catch found {
     return found.label

@@ -1,76 +1,21 @@
 // Follows which elements of a page are open, by the HTML standard's rules for badly nested tags.
 // That decides what's hidden, and where a drawing (SVG or MathML) ends. In a drawing, what's inside
 // a script is markup, so to miss its end is to misread all the scripts after it.
+//
+// A <noscript> is the exception. A browser that runs scripts skips to its end tag, so the tags
+// inside it have to leave the same elements open. tokens.stet finds that end, and says when it's
+// reached.
 import html
-import html/scan
-
-// Passes on each token, and whether a browser shows what comes straight after it. To stop early,
-// make `visit` fail.
-pub fn each_token<E>(source: Str, visit: fn(html.Token, Bool) fails E) {
-  var open = OpenElements {}
-  open.follow(source, visit)
-}
-
-fn OpenElements.follow<E>(edit self, source: Str, visit: fn(html.Token, Bool) fails E) {
-  var rest = source, tokens = html.tokenizer(source)
-  var can_noscript_end = true  // If one has no end tag, nor has any after it.
-  loop {
-    next = rest[tokens.position..]
-    if @is_in_drawing() and next.strip_prefix("<![CDATA[") is some(inside) {
-      (text, after) = inside.cut_text("]]>")
-      visit(:text(text), @is_shown())
-      rest = after else ""
-      tokens = html.tokenizer(rest)
-      continue
-    }
-
-    var token = tokens.next() else @unfinished_tag(next) else return
-    if edit token is :start(tag) { tag.foreign = @start(tag) }
-    if token is :end(name) { @end(name) }
-    visit(token, @is_shown())
-
-    :start(tag) = token else continue
-    if tag.foreign or tag.name is "svg" | "math" {
-      // The tokenizer can miss a drawing's end, so a new one takes over after each tag that starts
-      // a drawing or is in one. It never knows that it's in one, or takes <script> there for HTML.
-      rest = rest[tokens.position..]
-      tokens = html.tokenizer(rest)
-    } else if tag.name == "noscript" and can_noscript_end {
-      end = scan.raw_text_end(rest, tokens.position, "noscript")
-      can_noscript_end = end < rest.size
-      if can_noscript_end {
-        @follow_noscript(rest[tokens.position..end], visit)
-        rest = rest[end..]
-        tokens = html.tokenizer(rest)
-      }
-    }
-  }
-}
-
-// A browser that runs scripts skips to the end tag, so what's inside leaves the same elements open.
-fn OpenElements.follow_noscript<E>(edit self, inside: Str, visit: fn(html.Token, Bool) fails E) {
-  @noscript_depth = @stack.size - 1
-  @follow(inside, visit)
-  @close_from(@noscript_depth + 1)
-  @to_reopen.clear()
-  @noscript_depth = 0
-}
-
-// A start tag that lacks its > ends with its <noscript>, but is dropped at the end of the page.
-fn OpenElements.unfinished_tag(self, source: Str) -> html.Token? {
-  if @noscript_depth == 0 or scan.markup_at(source, 0) is not :start_tag { return none }
-  html.tokens("{source}>").first()
-}
 
 type Language = html | svg | math
 
 // An end tag is ignored if too firm an element is open inside the one that it names. In the
 // standard's terms, those from `wrapper` on are special, and the last three each limit a scope.
-type Firmness = loose | wrapper | block | list | cell | whole_table
+type Firmness = soft | wrapper | block | list | cell | whole_table
 
 table Kind    | firmness: Firmness | stopped_by: Firmness? | ends_paragraph: Bool {
-  phrase      | :loose             | :wrapper              | false
-  formatting  | :loose             | :cell                 | false
+  phrase      | :soft              | :wrapper              | false
+  formatting  | :soft              | :cell                 | false
   paragraph   | :wrapper           | :wrapper              | true
   wrapper     | :wrapper           | :cell                 | true
   block       | :block             | :cell                 | true
@@ -146,19 +91,38 @@ fn Element.reads_as_html(self, name: Str) -> Bool {
   @holds_html or (@name == "annotation-xml" and name == "svg")
 }
 
-type OpenElements {
+pub type OpenElements {
   stack: List<Element> = [Element {}],
   html_depths: Map<Text, Size> = Map(),  // of the innermost HTML element of each name
   drawing_depths: Map<Text, Size> = Map(),  // and the same for the elements of drawings
   to_reopen: List<Text> = [],  // formatting, such as <b>, that was closed before its own end tag
-  noscript_depth: Size = 0,  // of the <noscript> that no tag may close yet, or else 0
+  // No tag may close this many of the outermost: the page itself, or all as far as a <noscript>.
+  pinned: Size = 1,
+}
+
+pub fn OpenElements.new() -> OpenElements { OpenElements {} }
+
+// Opens or closes what the token does, and marks a start tag that's in a drawing as foreign.
+pub fn OpenElements.follow(edit self, edit token: html.Token) {
+  if edit token is :start(tag) { tag.foreign = @start(tag) }
+  if token is :end(name) { @end(name) }
+}
+
+// Keeps the <noscript> that has just started open, along with all that's around it.
+pub fn OpenElements.enter_noscript(edit self) { @pinned = @stack.size }
+
+// Closes whatever was left open inside the <noscript>, for good. Its own end tag comes next.
+pub fn OpenElements.leave_noscript(edit self) {
+  @close_from(@pinned)
+  @to_reopen.clear()
+  @pinned = 1
 }
 
 fn OpenElements.current(self) -> read Element { @stack[@stack.size - 1] }
 
-fn OpenElements.is_shown(self) -> Bool { not @current().is_hidden }
+pub fn OpenElements.is_shown(self) -> Bool { not @current().is_hidden }
 
-fn OpenElements.is_in_drawing(self) -> Bool { @current().language is not :html }
+pub fn OpenElements.is_in_drawing(self) -> Bool { @current().language is not :html }
 
 // A template stands for a table, unless it has something other than rows or cells open.
 fn OpenElements.is_in_table(self) -> Bool {
@@ -258,7 +222,8 @@ fn OpenElements.end_html(edit self, name: Str) {
     _ = @to_reopen.remove(at)
   } else if @find(name, kind.stopped_by) is some(depth) {
     // A block that's inside it stays open, so it may stay in the stack, where nothing can name it.
-    if depth > @noscript_depth {
+    // But a pinned one keeps its name, since the end tag that really closes it is yet to come.
+    if depth >= @pinned {
       @html_depths[name] = @stack[depth].namesake
       @stack[depth].name = ""
       @stack[depth].kind = :phrase
@@ -286,8 +251,10 @@ fn OpenElements.close(edit self, name: Str, stopped_by: Firmness?) {
   if @find(name, stopped_by) is some(depth) { @close_from(depth) }
 }
 
+// Closes the element at this depth and all that's inside it, but for those that are pinned. So in a
+// <noscript>, the end tag of an element around it closes just what has started in the <noscript>.
 fn OpenElements.close_from(edit self, depth: Int) {
-  while @stack.size > max(depth, @noscript_depth + 1) {
+  while @stack.size > max(depth, @pinned) {
     element = @pop()
 
     // Formatting doesn't outlast its cell, and the standard reopens at most three alike.

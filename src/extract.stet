@@ -1,11 +1,11 @@
 // Turns a file of the site into the text that a reader sees, which is what's searched.
 import html/appearance
 import ./charsets
-import ./elements
 import ./formats { Format }
 import ./robots
 import ./segment { Page }
 import ./tidying { tidy }
+import ./tokens
 
 // What a file gives the index: a page, or the reason why it has none.
 pub type Reading =
@@ -23,7 +23,7 @@ pub fn reading_of(contents: [u8], format: Format) -> Reading {
 
 fn read_html(source: Str) -> Reading {
   var title = "", text = "", is_in_title = false, is_tagged = false
-  elements.each_token(source, (token, is_shown) => match token {
+  tokens.each_token(source, (token, is_shown) => match token {
     :start(tag) => {
       if is_shown and robots.is_noindex(tag) { is_tagged = true }
       is_in_title = tag.name == "title" and not tag.foreign and title.is_empty()

@@ -130,3 +130,9 @@ pub fn source_of(parts: [Part]) -> Text {
     })
     .join("")
 }
+
+pub const tag_names =
+  "svg math foreignObject mi div span p a b h1 h2 li dd ul table tr td caption form".split(' ')
+    .map(name => copy name)
+
+pub type TagName = Size where it < tag_names.size

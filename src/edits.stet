@@ -1,4 +1,5 @@
-// The commands that change an index.
+// The commands that change an index. Each claims what's its own to keep. The rules that bind them
+// all, about the lists of withdrawn and tagged pages, are claimed by main.run.
 import io
 import ./folder { Editor }
 import ./index as indexes { Index }
@@ -15,8 +16,11 @@ pub type WrongName = not_indexed(Text) | not_withdrawn(Text) | impossible(Text) 
 
 // Replaces all of the index's segments with one, without reading them.
 pub fn build(index_folder: Path, site: Path) -> Summary {
+  // Each page that's searched afterwards came from a file that has just been read, and had no tag.
   claim before Writer.add_page(_, name, _) { sites.gave_page(name) }
   claim before folder.save_manifest(_, saved) { saved.files.size == 1 }
+
+  // It reports success only if it has saved that index.
   claim if succeeds { folder.save_manifest returned _ }
 
   // A mistyped site shouldn't leave an empty index behind.
@@ -47,10 +51,7 @@ pub fn build(index_folder: Path, site: Path) -> Summary {
 // the site or gained a noindex tag. A page whose encoding is now unknown is hidden too, since its
 // old copy is out of date. A file that can't be read at all fails the update.
 pub fn update(index_folder: Path, site: Path) -> Summary {
-  claim before Writer.add_page(_, name, _) {
-    last folder.read_manifest returned found and not folder.is_withdrawn(found, name)
-  }
-
+  // The older files are kept.
   claim before folder.save_manifest(_, saved) {
     last folder.read_manifest returned some(was)
       and if folder.write_segment called {
@@ -78,6 +79,7 @@ pub fn update(index_folder: Path, site: Path) -> Summary {
     }
   }
 
+  // It reports success only if it has switched to any file that it wrote.
   claim if succeeds {
     folder.write_segment never called or folder.save_manifest returned _
   }
@@ -87,6 +89,7 @@ pub fn update(index_folder: Path, site: Path) -> Summary {
   var changed = List<(Text, Page)>(), present = Set<Text>()
   var tagged = Set<Text>(), unknown_encoding = List<Text>()
   for file in sites.list_pages(site) {
+    // main.run's claim that no withdrawn page is indexed rests on this too.
     invariant every (name, _) in changed {
       not editor.manifest.withdrawn.has(name) and present.has(name)
     }
@@ -149,27 +152,27 @@ pub fn withdraw(index_folder: Path, names: Set<Text>, is_ahead: Bool = false) ->
     folder.write_segment never called and folder.save_manifest never called
   }
 
-  // It reports success only if it has saved the list, or had nothing to add to it.
-  claim if succeeds and folder.save_manifest never called {
-    last folder.read_manifest returned found
-      and every name in names { folder.is_withdrawn(found, name) }
-  }
-
-  claim if succeeds and folder.save_manifest called { folder.save_manifest returned _ }
+  // After a success, each name is on the list: either it was already, or a list that has it is
+  // saved.
   claim before folder.save_manifest(_, saved) {
     every name in names { saved.withdrawn.has(name) }
   }
 
-  claim before folder.save_manifest(_, saved) {
-    last folder.read_manifest returned found
-      and folder.keeps_withdrawn(found, saved)
-      and folder.adds_a_file(found, saved)
+  claim if succeeds {
+    if folder.save_manifest called {
+      folder.save_manifest returned _
+    } else {
+      last folder.read_manifest returned found
+        and every name in names { folder.is_withdrawn(found, name) }
+    }
   }
 
+  // The older files are kept.
   claim before folder.save_manifest(_, saved) {
-    last folder.read_manifest returned some(was) and saved.tagged == was.tagged
+    last folder.read_manifest returned found and folder.adds_a_file(found, saved)
   }
 
+  // The new file stores no page, and hides each one that wasn't withdrawn already.
   claim Writer.add_page never called
   claim before Writer.finish(writer) {
     last folder.read_manifest returned found
@@ -182,32 +185,26 @@ pub fn withdraw(index_folder: Path, names: Set<Text>, is_ahead: Bool = false) ->
 
   var editor = Editor.open(index_folder)
   index = editor.open_index(:held)
-  fresh = names.difference(editor.manifest.withdrawn)
+  fresh = names.difference(editor.manifest.withdrawn).keys()
   unknown =
-    fresh.keys().filter(name => index.locate(name) is none and not editor.manifest.tagged.has(name))
+    fresh.filter(name => index.locate(name) is none and not editor.manifest.tagged.has(name))
   if not is_ahead and unknown.first() is some(name) { fail WrongName.not_indexed(name) }
   if fresh.is_empty() { return unknown }
-  written = editor.write((edit writer) => {
-    for name in fresh {
-      invariant every other in fresh { _rest.has(other) or writer.gone.has(other) }
-
-      writer.mark_gone(name)
-    }
-  })
-
-  editor.manifest.withdrawn.add_all(fresh)
+  written = editor.write((edit writer) => hide_all(edit writer, fresh))
+  editor.manifest.withdrawn.extend(fresh)
   editor.commit(index.segments.size, written)
   unknown
 }
 
 // Lets the next update or build index the pages. Their old copies stay hidden.
 pub fn restore(index_folder: Path, names: Set<Text>) {
-  claim before folder.save_manifest(_, saved) {
+  // A tagged page is never restored.
+  claim before folder.save_manifest(_, _) {
     last folder.read_manifest returned some(was)
-      and saved.tagged == was.tagged
       and every name in names { not was.tagged.has(name) }
   }
 
+  // It takes just these names off the withdrawn list, and changes no page.
   claim if succeeds { folder.save_manifest returned _ }
   claim before folder.save_manifest(_, saved) {
     last folder.read_manifest returned some(was) and saved.files == was.files and every name: Text {
@@ -228,6 +225,7 @@ pub fn restore(index_folder: Path, names: Set<Text>) {
 // Replaces all but the oldest `kept` segments with one, and returns how many it merged. The lists
 // are made again from the stored text, so the result is what a build of those pages would write.
 pub fn merge(index_folder: Path, kept: Size) -> Size {
+  // The index has the same pages afterwards, each as its newest copy was.
   claim before Editor.commit(_, count, _) { count == kept }
   claim before Writer.finish(writer) {
     any Editor.open_index(_, _) returned index {

@@ -152,24 +152,31 @@ pub fn Writer.finish(take self) -> Chunk {
   spec writer = self
   Writer { file: unfinished, pages, gone, exact_lists, loose_lists, loose_starts, .. } = take self
   var file = unfinished
-  entries = put_lists(edit file, exact_lists.by_pair)
-  sections = put_dictionary(edit file, entries)
-  loose_entries = put_lists(edit file, loose_lists.by_pair)
-  loose_sections = put_dictionary(edit file, loose_entries)
+  sections = put_spelling(edit file, exact_lists)
+  loose_sections = put_spelling(edit file, loose_lists)
   loose_directory = LooseDirectory { starts: loose_starts, sections: loose_sections }
   directory = Directory { pages, gone, sections, loose: file.put(bytes.encode(loose_directory)) }
   root = file.put(bytes.encode(directory))
-  prove every whole: List<u8> {
-    if file.leads_to(whole) {
-      writer.is_saved_in(whole, root, :exact) and writer.is_saved_in(whole, root, :loose)
-    }
+  prove every whole: List<u8>, spelling: Spelling {
+    if file.leads_to(whole) { writer.is_saved_in(whole, root, spelling) }
   } by {
-    exact_is_saved(writer, whole, entries, directory, root)
-    loose_is_saved(writer, whole, loose_entries, loose_directory, directory, root)
+    spelling_is_saved(writer, spelling, whole, root, directory, loose_directory)
   }
 
   file.finish()
   root
+}
+
+// Writes one spelling's lists and then their dictionary, and returns where its sections are.
+fn put_spelling(edit file: chunks.Writer, lists: Lists) -> List<SectionEntry> {
+  claim every whole: List<u8> {
+    if succeeds and file.leads_to(whole) {
+      (old file).leads_to(whole) and are_saved(lists, whole, result)
+    }
+  }
+
+  entries = put_lists(edit file, lists.by_pair)
+  put_dictionary(edit file, entries)
 }
 
 fn put_lists(edit file: chunks.Writer, lists: Map<Text, postings.Writer>) -> List<ListEntry> {

@@ -18,11 +18,15 @@ proof fn lists_grow(
 }
 
 // Whether the sections lead to just these lists.
-spec fn are_saved(
+spec fn are_saved(lists: Lists, file: [u8], sections: [SectionEntry]) -> Bool {
+  any dictionary: List<ListEntry> { is_dictionary_of(lists, file, sections, dictionary) }
+}
+
+spec fn is_dictionary_of(
   lists: Lists,
   file: [u8],
-  dictionary: [ListEntry],
   sections: [SectionEntry],
+  dictionary: [ListEntry],
 ) -> Bool {
   are_sections(file, sections, dictionary)
     and is_sorted(dictionary)
@@ -32,61 +36,40 @@ spec fn are_saved(
     }
 }
 
-proof fn exact_is_saved(
+proof fn spelling_is_saved(
   writer: Writer,
+  spelling: Spelling,
   file: [u8],
-  dictionary: [ListEntry],
-  directory: Directory,
   root: Chunk,
-) {
-  require directory.pages == writer.pages, directory.gone == writer.gone
-  require bytes.spells(root.bytes_in(file), directory), are_stored(file, writer.pages, writer.added)
-  require are_saved(writer.exact_lists, file, dictionary, directory.sections)
-
-  claim writer.is_saved_in(file, root, :exact)
-
-  contents = Contents {
-    file,
-    spelling: :exact,
-    pages: writer.added,
-    pairs: writer.exact_lists.pairs,
-    dictionary,
-  }
-
-  prove has_lists(contents)
-  prove is_sound(contents, writer.pages, directory.sections)
-  prove is_segment(contents, root, writer.pages, writer.gone)
-}
-
-proof fn loose_is_saved(
-  writer: Writer,
-  file: [u8],
-  dictionary: [ListEntry],
+  directory: Directory,
   loose_directory: LooseDirectory,
-  directory: Directory,
-  root: Chunk,
 ) {
   require directory.pages == writer.pages, directory.gone == writer.gone
   require bytes.spells(root.bytes_in(file), directory), are_stored(file, writer.pages, writer.added)
   require directory.loose is some(chunk) and bytes.spells(chunk.bytes_in(file), loose_directory)
   require loose_directory.starts == writer.loose_starts
-  require are_saved(writer.loose_lists, file, dictionary, loose_directory.sections)
+  require are_saved(writer.exact_lists, file, directory.sections)
+  require are_saved(writer.loose_lists, file, loose_directory.sections)
 
-  claim writer.is_saved_in(file, root, :loose)
+  claim writer.is_saved_in(file, root, spelling)
 
-  contents = Contents {
-    file,
-    spelling: :loose,
-    pages: writer.added,
-    pairs: writer.loose_lists.pairs,
-    dictionary,
+  (lists, pages, sections) = match spelling {
+    :exact => (writer.exact_lists, writer.pages[..], directory.sections)
+    :loose =>
+      (writer.loose_lists, moved(writer.pages, writer.loose_starts), loose_directory.sections)
   }
 
-  pages = moved(writer.pages, writer.loose_starts)
-  prove has_lists(contents)
-  prove is_sound(contents, pages, loose_directory.sections)
-  prove has_loose_lists(contents, directory, pages)
-  prove is_segment(contents, root, pages, writer.gone)
+  prove every dictionary: List<ListEntry> {
+    if is_dictionary_of(lists, file, sections, dictionary) {
+      writer.is_saved_in(file, root, spelling)
+    }
+  } by {
+    contents = Contents { file, spelling, pages: writer.added, pairs: lists.pairs, dictionary }
+    prove has_lists(contents)
+    prove is_sound(contents, pages, sections)
+    prove if spelling is :loose { has_loose_lists(contents, directory, pages) }
+    prove is_segment(contents, root, pages, writer.gone)
+  }
 }
 
 proof fn none_start_after(contents: Contents, sections: [SectionEntry], n: Int, group: [u8]) {

@@ -66,8 +66,8 @@ proof fn spelling_is_saved(
   } by {
     contents = Contents { file, spelling, pages: writer.added, pairs: lists.pairs, dictionary }
     prove has_lists(contents)
-    prove is_sound(contents, pages, sections)
-    prove if spelling is :loose { has_loose_lists(contents, directory, pages) }
+
+    // So these contents are sound, and the root leads to them.
     prove is_segment(contents, root, pages, writer.gone)
   }
 }

@@ -85,16 +85,16 @@ fn open_listed(folder: Path, manifest: Manifest, access: Access, spelling: Spell
 }
 
 pub fn open_index(folder: Path, spelling: Spelling = :exact) -> Index {
+  claim if succeeds {
+    every segment in result.segments { segment.spelling == spelling }
+  }
+
   open_with_manifest(folder, spelling).0
 }
 
 // Returns the index, and the manifest that it was opened from. This takes no lock, so that a search
 // never waits for a build.
 pub fn open_with_manifest(folder: Path, spelling: Spelling = :exact) -> (Index, Manifest) {
-  claim if succeeds {
-    every segment in result.0.segments { segment.spelling == spelling }
-  }
-
   loop {
     manifest = read_manifest(folder) else fail NoIndex { folder: "{folder}" }
     index = open_listed(folder, manifest, :held, spelling) catch e {

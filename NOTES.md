@@ -4,7 +4,8 @@
 None.
 
 ## Rules that must always hold
-These hold for a search with `--loose` or without it.
+These hold for a search with `--loose` or without it. The only exceptions are the misread pages that
+README.md lists among its limits.
 
 1. A search finds exactly the matches that a plain scan on the same group boundaries would find. A
    loose one scans the rewritten pages, so two spellings that are rewritten alike give the same
@@ -22,7 +23,7 @@ These hold for a search with `--loose` or without it.
    after it count, whatever was left open inside an earlier `<noscript>`.
 9. An excerpt is always the page's own text, with brackets around just what matched.
 10. A page in TIS-620 that names its charset, in its head or its body, gives the same answers as
-    that page in UTF-8. The one exception is a page whose bytes are valid UTF-8 by chance.
+    that page in UTF-8.
 
 ## Other rules
 
@@ -35,7 +36,7 @@ These hold for a search with `--loose` or without it.
   3. A byte order mark gives the encoding. Only an HTML page has the remaining ways to name one.
   4. The first `<meta>` that names a known charset gives it, even in a template. `unknown` isn't a
      known charset.
-  5. So does a `<meta>` that's only text, as in a `<title>` that's left open, if it's before the body.
+  5. So does one that's only text, as in a `<title>` that's left open, if it's before the body.
   6. An XML declaration gives it.
 - A page whose encoding can't be read is left out, tagged or not, and its old copy is no longer
   searched. A file or folder that can't be read at all fails the command, which then changes nothing.
@@ -70,10 +71,6 @@ These hold for a search with `--loose` or without it.
   5. Within a group, the order of the attached marks doesn't matter, and a repeated one counts once.
 - Each place where the phrase starts in the rewritten text is one loose match. Its bracket covers
   the page's own groups from its first to its last, with any dropped spaces between them.
-- `--loose` is refused, with exit code 2, while the index has any file from before there was such
-  a search. A build replaces those files, and so does a merge that takes them all in.
-- The lists for `--loose` may make a large Thai site's index grow by half. A small or English site's
-  may grow by more.
 
 ### Updating and withdrawing
 - An update compares titles and text as they're spelled, not dates. It writes no file if nothing has
@@ -83,18 +80,19 @@ These hold for a search with `--loose` or without it.
 - In a page's name, a backslash, a control character and a byte that isn't UTF-8 are printed as
   `\xHH`. `withdraw` and `restore` read `\xHH` as that byte, and anything else as itself.
 - Without `--ahead`, `withdraw` refuses a name that isn't indexed, withdrawn or tagged. `restore`
-  refuses one that isn't withdrawn. One such name refuses the whole command.
-- `withdraw --ahead` takes such a name, says so on standard error, and exits with 0. It still needs
-  an index, and counts each different name once. It refuses all of its names if no page could have
-  one of them: if a part between slashes is empty or starts with a dot, or it doesn't end in
-  `.html`, `.htm` or `.txt`, in any case of letters.
+  refuses one that's tagged or isn't withdrawn. One such name refuses the whole command.
+- `withdraw --ahead` reports a name that the index lacks on standard error, and exits with 0. It
+  still needs an index, and counts each different name once. It refuses all of its names if no page
+  could have one of them: if a part between slashes is empty or starts with a dot, or it doesn't end
+  in `.html`, `.htm` or `.txt`, in any case of letters.
 
 ### Tagged pages
-- A noindex tag is a `<meta>` in any searched part of an HTML page, whose `name` is `robots` and
+- A noindex tag is a `<meta>` anywhere in an HTML page, whose `name` is `robots` and
   whose `content` has the word `noindex` or `none`, in any case of letters. Spaces and slashes at
   either end of `name` don't matter, and `content` is split at commas, semicolons, slashes and
   spaces, which are as in a page's text. `none` doesn't count if it follows a colon with only spaces
-  between. `googlebot: noindex` counts, but `googlebot:noindex` is one word, and doesn't.
+  between. `googlebot: noindex` counts, but `googlebot:noindex` is one word, and doesn't. Nor
+  does a tag in a part that isn't searched.
 - A build or an update gives no warning of a tagged page, and doesn't count it as indexed. An update
   counts it as removed if it was indexed until then. It stays listed until one of them finds its tag
   or its file gone, and other commands go by that list.
@@ -103,8 +101,5 @@ These hold for a search with `--loose` or without it.
 
 ### The index's files
 - Commands that change an index wait their turn. A search never waits.
-- If an index has more files than the system lets a program open, a search, `status`, an update and
-  a withdrawal fail, and say to merge it. A merge and a build work with any number of files.
-- Damage is reported by the first command that reads it. A search may have printed some pages by then.
-- If the index's `manifest` is lost or damaged, even a build refuses, since that file lists the
-  withdrawn pages. The webmaster builds in a new folder, and withdraws them again.
+- Damage is reported by the first command that reads it. A search may have printed some pages by
+  then.
